@@ -1,0 +1,37 @@
+// An anonymous line to human resources. README.md describes the files and the protocol.
+import cli
+import net
+import tasks
+import server/listener
+import ./setup { Promise }
+import ./talk
+
+data Options is cli.Cli {
+  listen: net.Address,       // where callers and advisers connect
+  staff: cli.File,           // the staff list, as CSV
+  caller_tokens: cli.File,   // a token for each employee on the staff list
+  adviser_tokens: cli.File,  // a token for each adviser
+  promise: Promise,          // the fewest employees that a call's facts may fit
+}
+
+// The exit code is 2 for a bad option or file, and 1 for any other failure.
+fn main() {
+  options = cli.read<Options>("relay")
+  relay = setup.load(
+    options.staff.path(),
+    options.caller_tokens.path(),
+    options.adviser_tokens.path(),
+    options.promise,
+  )
+
+  address = options.listen
+  has_listened = listener.serve(
+    address.host,
+    address.port,
+    talk.options,
+    port => Console.line("listening on {address.line_with_port(port)}"),
+    connection => talk.handle_connection(edit connection, relay),
+    talk.send_goodbye,
+  )
+  if not has_listened { tasks.quit(1) }
+}

@@ -1,0 +1,45 @@
+// What the operator gives the relay. It's read once, and never changes while the relay runs.
+import io
+import server/config
+import ./staff { Staff }
+
+// A crowd of one would be the caller herself.
+pub type Promise = Int where it >= 2
+
+pub type Setup {
+  pub readonly staff: Frozen<Staff>,
+  pub readonly callers: config.Tokens,
+  pub readonly advisers: config.Tokens,
+  pub readonly promised: Promise,
+}
+
+pub fn load(staff_file: Path, caller_file: Path, adviser_file: Path, promised: Promise) -> Setup {
+  text = io.read_text(staff_file) catch e { fail config.invalid("--staff", "{e}") }
+  list = staff.parse(text) catch e { fail config.invalid("--staff", "{e}") }
+  if list.size() < promised {
+    fail config.invalid("--promise", "the staff list has only {list.size()} employees")
+  }
+
+  callers = config.tokens_from_file(caller_file)
+  advisers = config.tokens_from_file(adviser_file)
+  if callers.overlaps(advisers) {
+    fail config.invalid("--adviser-tokens", "one of them is also a caller's token")
+  }
+
+  check_everyone_can_call(list, callers)
+  Setup { staff: Frozen.of(list), callers, advisers, promised }
+}
+
+// An employee with no token can't be the caller, so she would hide nobody in a crowd.
+fn check_everyone_can_call(list: Staff, callers: config.Tokens) {
+  holders = Set.of(callers.names())
+  for id in holders {
+    if not list.has(id) {
+      fail config.invalid("--caller-tokens", "{id} isn't on the staff list")
+    }
+  }
+
+  for id in list.ids() {
+    if not holders.has(id) { fail config.invalid("--caller-tokens", "{id} has no token") }
+  }
+}

@@ -1,0 +1,53 @@
+// Handles a new connection: its first line signs it in as a caller or as an adviser.
+import net
+import tasks
+import server/auth_throttle
+import server/config
+import server/listener
+import ./setup { Setup }
+
+const max_line_size = 4096
+
+pub const options: listener.Options = listener.Options {
+  shutdown_timeout: 4s,
+  files_per_connection: 0,
+}
+
+pub fn handle_connection(edit connection: listener.Connection, relay: Setup) {
+  connection.mark_idle()
+  line = connection.read_line(max_line_size).utf8_lossy()
+  match line.words().list() {
+    ["CALL", token] => _ = sign_in(edit connection, token, relay.callers, relay)
+    ["ADVISE", token] => _ = sign_in(edit connection, token, relay.advisers, relay)
+    else => connection.send("ERROR sign-in-first\n")
+  }
+}
+
+// Tells the client whether its token is accepted, and if so, returns the name of its owner.
+fn sign_in(
+  edit connection: listener.Connection,
+  token: Str,
+  tokens: config.Tokens,
+  relay: Setup,
+) -> Text? {
+  match auth_throttle.verify_token_text(connection.socket, token, tokens) {
+    :valid(name) => {
+      connection.send("WELCOME {relay.promised}\n")
+      return name
+    }
+    :invalid => connection.send("ERROR bad-token\n")
+    :try_later => connection.send("ERROR try-later\n")
+  }
+
+  none
+}
+
+// The listener calls this whenever a connection ends, unless handle_connection returned normally.
+pub fn send_goodbye(socket: net.Conn, reason: listener.EndReason) {
+  match reason {
+    :full => _ = Net.write(socket, "ERROR full\n")
+    :draining => _ = Net.write(socket, "ERROR shutting-down\n")
+    :too_long => _ = Net.write(socket, "ERROR too-long\n")
+    :idle | :stopped(_) | :closed | :aborted => {}
+  }
+}
