@@ -15,6 +15,7 @@ const staff_list = """
 
 const employees: List<Text> = ["ann", "bea", "cal", "dev", "eve", "fay", "gus", "hal"]
 const advisers: List<Text> = ["pat", "quin", "ros"]
+const welcome = "WELCOME 3\nTOPICS office grade service\n"
 const files = "--staff staff.csv --caller-tokens callers --adviser-tokens advisers"
 
 fn token(name: Str) -> Text { "secret-token-of-{name}" }
@@ -45,10 +46,10 @@ fn send(connection: Str, line: Str) -> Text {
 
 // ## Starting and signing in
 
-test "callers and advisers are told the promise as they sign in" with scenarios {
+test "callers and advisers are told the promise and the topics as they sign in" with scenarios {
   with_relay(() => {
-    expect send("ann", "CALL {token("ann")}") == "WELCOME 3\n"
-    expect send("pat", "ADVISE {token("pat")}") == "WELCOME 3\n"
+    expect send("ann", "CALL {token("ann")}") == welcome
+    expect send("pat", "ADVISE {token("pat")}") == welcome
   })
 }
 

@@ -34,7 +34,7 @@ pub fn load(staff_file: Path, caller_file: Path, adviser_file: Path, promised: P
 fn check_everyone_can_call(list: Staff, callers: config.Tokens) {
   holders = Set.of(callers.names())
   for id in holders {
-    if not list.has(id) {
+    if list.employee(id) is none {
       fail config.invalid("--caller-tokens", "{id} isn't on the staff list")
     }
   }

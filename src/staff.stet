@@ -1,7 +1,35 @@
-// The staff list, which is a CSV file with a row for each employee.
+// The staff list, which is a CSV file with an id and a cell on each topic for every employee.
 import csv
+import time
+import ./topic { Cell, Topic }
 
-pub type Staff { ids: Set<Text> }
+// A topic's position in `Staff.topics`.
+pub type TopicId = Size
+
+pub type Employee { cells: List<Cell> }
+
+// Returns none if the staff list has no such topic.
+pub fn Employee.value(self, about: TopicId, day: time.Date) -> Int? {
+  (try @cells.get(about)).value_on(day)
+}
+
+pub type Staff {
+  pub readonly topics: List<Topic>,
+  pub readonly employees: List<Employee>,
+  positions: Map<Text, Size>,  // where each id's employee is in `employees`
+}
+
+pub fn Staff.size(self) -> Size { @employees.size }
+
+pub fn Staff.ids(self) -> List<Text> { @positions.keys() }
+
+pub fn Staff.employee(self, id: Str) -> Employee? { @employees[try @positions.get(id)] }
+
+pub fn Staff.find_topic(self, name: Str) -> TopicId? {
+  @topics.find_where(each => each.name == name)
+}
+
+// ## Reading the file
 
 pub data BadList { line: Int, problem: LogLine }
 
@@ -9,21 +37,58 @@ pub BadList is Shown {
   fn text(self) -> LogLine { "line {@line}: {@problem}" }
 }
 
-pub fn parse(text: Str) -> Staff {
-  var reader = csv.named_reader(text, ',')
-  ["id", ..] = reader.names else fail BadList { line: 1, problem: "the first column has to be id" }
+data Row { line: Int, id: Text, texts: List<Text> }
 
-  var ids = Set<Text>()
+pub fn parse(text: Str) -> Staff {
+  var reader = csv.named_reader(text, ','), rows = List<Row>()
+  ["id", ..] = reader.names else fail BadList { line: 1, problem: "the first column has to be id" }
   while reader.next() {
-    // An employee who was listed twice would count twice in a crowd.
-    if not ids.add(reader.row[0]) { fail BadList { line: reader.line, problem: "a repeated id" } }
+    rows.push(Row { line: reader.line, id: reader.row[0], texts: copy reader.row[1..] })
   }
 
-  Staff { ids }
+  var staff = Staff {
+    topics: read_topics(reader.names[1..], rows),
+    employees: [],
+    positions: Map(),
+  }
+
+  for row in rows {
+    // An employee who was listed twice would count twice in a crowd.
+    if staff.positions.has(row.id) { fail BadList { line: row.line, problem: "a repeated id" } }
+    staff.positions[row.id] = staff.employees.size
+    staff.employees.push(read_employee(row, staff.topics))
+  }
+
+  staff
 }
 
-pub fn Staff.size(self) -> Size { @ids.size }
+fn read_topics(headings: [Text], rows: [Row]) -> List<Topic> {
+  var topics = List<Topic>()
+  for column, heading in headings {
+    next = Topic.of_column(heading, rows.map(row => row.texts[column][..])) else fail BadList {
+      line: 1,
+      problem: "{heading} isn't a heading such as office, grade:number or service:since",
+    }
 
-pub fn Staff.has(self, id: Str) -> Bool { @ids.has(id) }
+    if topics.any(each => each.name == next.name) {
+      fail BadList { line: 1, problem: "two columns are called {next.name}" }
+    }
 
-pub fn Staff.ids(self) -> List<Text> { @ids.keys() }
+    topics.push(next)
+  }
+
+  topics
+}
+
+fn read_employee(row: Row, topics: [Topic]) -> Employee {
+  var cells = List<Cell>()
+  for column, each in topics {
+    cell = each.read_cell(row.texts[column]) catch e {
+      fail BadList { line: row.line, problem: "{each.name} {e.problem}" }
+    }
+
+    cells.push(cell)
+  }
+
+  Employee { cells }
+}

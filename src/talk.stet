@@ -32,7 +32,8 @@ fn sign_in(
 ) -> Text? {
   match auth_throttle.verify_token_text(connection.socket, token, tokens) {
     :valid(name) => {
-      connection.send("WELCOME {relay.promised}\n")
+      topics = relay.staff.topics.map(each => " {each.name}").join("")
+      connection.send("WELCOME {relay.promised}\nTOPICS{topics}\n")
       return name
     }
     :invalid => connection.send("ERROR bad-token\n")
