@@ -1,6 +1,8 @@
 // A topic is a column of the staff list, which an adviser may ask about. Whatever it holds, an
 // employee's value is an Int, so that the rules about crowds needn't know one kind from another.
+import json
 import time
+import ./widening { Cut }
 
 // The column's heading picks its kind: `office`, `grade:number` or `service:since`.
 type Kind = names | number | years
@@ -29,6 +31,8 @@ fn completed_years(start: time.Date, day: time.Date) -> Int {
   is_before_anniversary = (day.month, day.day) < (start.month, start.day)
   day.year - start.year - Int(is_before_anniversary)
 }
+
+// ## Reading a column
 
 // Returns none if the heading is malformed. `texts` are the cells below it.
 pub fn Topic.of_column(heading: Str, texts: [Str]) -> Topic? {
@@ -61,7 +65,7 @@ pub fn Topic.read_cell(self, text: Str) -> Cell fails BadCell {
       if not is_path(text) { fail BadCell { problem: "isn't a name such as North/Leeds" } }
 
       // Otherwise the answer "North" could mean either this cell or the whole region.
-      if @has_paths_under(text) { fail BadCell { problem: "is also a group of other names" } }
+      if width(@span_of(text)) > 0 { fail BadCell { problem: "is also a group of other names" } }
       :fixed(@position_of(text))
     }
   }
@@ -75,7 +79,99 @@ fn is_path(text: Str) -> Bool {
 // Returns where this path is among the sorted ones, or where it would go.
 fn Topic.position_of(self, path: Str) -> Int { @paths.partition_point(each => each < path) }
 
-fn Topic.has_paths_under(self, group: Str) -> Bool {
-  prefix = "{group}/"
-  @paths.get(@position_of(prefix)) is some(path) and path.starts_with(prefix)
+// The values of all the names in a group such as "North". In sorted order, '0' comes next after
+// '/'.
+fn Topic.span_of(self, group: Str) -> Cut {
+  Cut { low: @position_of("{group}/"), high: @position_of("{group}0") - 1 }
+}
+
+fn width(span: Cut) -> Int { span.high - span.low + 1 }
+
+// For "UK/North/Leeds", these are "UK" and "UK/North".
+fn groups_above(path: Str) -> List<Str> {
+  var groups = List<Str>()
+  for at, byte in path.bytes {
+    if byte == '/' { groups.push(path[..at]) }
+  }
+
+  groups
+}
+
+// ## Where to divide a crowd
+
+// Returns the cuts to try on a crowd with these sorted values, best first. The order only decides
+// how useful the answers are, since an unsafe cut is never made.
+pub fn Topic.cuts(self, values: [Int]) -> List<Cut> {
+  var distinct = copy values
+  distinct.dedup()
+  if @kind is not :names { return distinct.reversed().map(value => from_upward(value)) }
+
+  // Regions go before offices, and large ones before small. So a tiny office stays in its own
+  // region if it can, and widens the answers of as few other people as possible.
+  var branches = @branches(distinct)
+  branches.sort_by(branch => (branch.depth, -headcount(values, branch.span)))
+  own_answers = branches.map(branch => branch.span)
+
+  // Those that are too small for an answer of their own share one with their neighbors in the list.
+  branches.sort_by(branch => (branch.depth, -branch.span.low))
+  own_answers + branches.map(branch => from_upward(branch.span.low))
+}
+
+fn from_upward(low: Int) -> Cut { Cut { low, high: Int.max_value() } }
+
+fn headcount(values: [Int], span: Cut) -> Int {
+  values.partition_point(value => value <= span.high)
+    - values.partition_point(value => value < span.low)
+}
+
+// A name or a group of names, with the number of groups above it.
+data Branch { depth: Int, span: Cut }
+
+fn Topic.branches(self, values: [Int]) -> List<Branch> {
+  var branches = Set<Branch>()
+  for value in values {
+    groups = groups_above(@paths[value])
+    for depth, group in groups { branches.add(Branch { depth, span: @span_of(group) }) }
+    branches.add(Branch { depth: groups.size, span: Cut { low: value, high: value } })
+  }
+
+  branches.keys()
+}
+
+// ## Putting an answer into words
+
+// Says that someone has one of these values, which are in increasing order.
+pub fn Topic.describe(self, values: [Int], day: time.Date) -> Text {
+  require values.size > 0
+
+  low = values[0]
+  high = values[values.size - 1]
+  range = if low == high { "{low}" } else { "{low} to {high}" }
+  match @kind {
+    :number => range
+    :years => "{range} years on {day}"
+    :names => @fewest_names(values).map(name => json.quote(name)).join(" or ")
+  }
+}
+
+// Names each value, or its whole group if all of that is among the values.
+fn Topic.fewest_names(self, values: [Int]) -> List<Text> {
+  var names = List<Text>(), at = 0
+  while at < values.size {
+    path = @paths[values[at]]
+    var name: Str = path, covered = 1
+    for group in reverse groups_above(path) {
+      span = @span_of(group)
+      is_whole = span.low == values[at] and values.get(at + width(span) - 1) == span.high
+      if is_whole and width(span) > covered {
+        name = group
+        covered = width(span)
+      }
+    }
+
+    names.push(name)
+    at += covered
+  }
+
+  names
 }
