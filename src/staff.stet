@@ -6,12 +6,9 @@ import ./topic { Cell, Topic }
 // A topic's position in `Staff.topics`.
 pub type TopicId = Size
 
-pub type Employee { cells: List<Cell> }
+pub type Employee { pub readonly cells: List<Cell> }
 
-// Returns none if the staff list has no such topic.
-pub fn Employee.value(self, about: TopicId, day: time.Date) -> Int? {
-  (try @cells.get(about)).value_on(day)
-}
+pub fn Employee.value(self, about: TopicId, day: time.Date) -> Int { @cells[about].value_on(day) }
 
 pub type Staff {
   pub readonly topics: List<Topic>,

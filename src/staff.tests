@@ -8,8 +8,8 @@ test "each employee has a value on each topic" {
   ann = staff.employee("ann") else panic("ann is listed")
   bea = staff.employee("bea") else panic("bea is listed")
 
-  expect [0, 1, 2].filter_map(about => ann.value(about, day)) == [1, -2, 7]
-  expect [0, 1, 2].filter_map(about => bea.value(about, day)) == [0, 11, 1]
+  expect [0, 1, 2].map(about => ann.value(about, day)) == [1, -2, 7]
+  expect [0, 1, 2].map(about => bea.value(about, day)) == [0, 11, 1]
   expect staff.find_topic("grade") == 1
   expect staff.find_topic("id") is none
   expect staff.employee("cal") is none

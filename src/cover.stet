@@ -1,0 +1,262 @@
+// A caller's cover: what she has released in this call, and what she's being asked to release.
+// It's the only thing that knows which employee she is, and it ends with her connection.
+import time
+import ./setup { Promise }
+import ./staff { Employee, Staff, TopicId }
+import ./widening
+
+// Says that on this day, the caller's value on this topic is one of these.
+pub type Fact {
+  pub readonly about: TopicId,
+  pub readonly day: time.Date,
+  pub readonly values: List<Int>,
+}
+
+fn Fact.fits(self, employee: Employee) -> Bool { @values.has(employee.value(@about, @day)) }
+
+// The caller's preview and the adviser's copy both use these words, such as `grade 3 to 5`.
+pub fn Fact.words(self, list: Staff) -> Text {
+  topic = list.topics[@about]
+  "{topic.name} {topic.describe(@values, @day)}"
+}
+
+// `crowd` is the number of employees who would fit everything, once this fact was released too.
+pub type Preview { pub readonly fact: Fact, pub readonly crowd: Size }
+
+// Only `Cover.approve` makes one, and the switchboard carries no other kind of fact.
+pub type Approved { pub readonly fact: Fact }
+
+// It's unique so that no code can go back to an earlier copy, and forget what was released.
+pub unique type Cover {
+  staff: Frozen<Staff>,
+  promised: Promise,
+  caller: Employee,
+  released: List<Fact> = [],
+  offered: Preview? = none,
+}
+  claim @staff.employees.has(@caller)
+  // All that's been released is true, and together it fits at least the promised number.
+  claim fits_all(@caller, @released)
+  claim crowd_size(@staff, @released) >= @promised
+  // That will still be so if she approves what's on offer, whose crowd is counted exactly.
+  claim if @offered is some(preview) {
+    fits(@caller, preview.fact)
+      and preview.crowd >= @promised
+      and preview.crowd == crowd_size(@staff, @released + [preview.fact])
+  }
+
+// Returns none if there's no such employee, or too few employees to keep the promise.
+pub fn Cover.new(take list: Frozen<Staff>, id: Str, promised: Promise) -> Cover? {
+  claim if result is some(made) {
+    made.caller == list.employee(id)
+      and made.promised == promised
+      and identical(made.staff, list)
+      and made.released.is_empty()
+      and made.offered is none
+  }
+
+  if list.size() < promised { return none }
+  caller = try list.employee(id)
+  Cover { staff: list, promised, caller }
+}
+
+// Works out the answer on a topic, and holds it until the caller approves or declines it.
+pub fn Cover.offer(edit self, about: TopicId, day: time.Date) -> Preview {
+  claim result.fact.about == about and result.fact.day == day
+  claim @offered == result and @is_like(old self) and @released == old @released
+
+  preview = widen(@staff, @released, @caller, about, day, @promised)
+  @offered = preview
+  preview
+}
+
+// Releases what's on offer. Returns none, and releases nothing, unless it's about this topic.
+pub fn Cover.approve(edit self, about: TopicId) -> Approved? {
+  claim @is_like(old self)
+  claim if old @offered is some(preview) and preview.fact.about == about {
+    result is some(approved)
+      and approved.fact == preview.fact
+      and @offered is none
+      and @released == old @released + [preview.fact]
+  } else {
+    result is none and @released == old @released and @offered == old @offered
+  }
+
+  preview = try @offered
+  if preview.fact.about != about { return none }
+  @released.push(preview.fact)
+  approved = Approved { fact: preview.fact }
+  @offered = none
+  approved
+}
+
+// Drops what's on offer. Returns false unless it's about this topic.
+pub fn Cover.decline(edit self, about: TopicId) -> Bool {
+  claim @is_like(old self) and @released == old @released
+  claim if result { @offered is none } else { @offered == old @offered }
+
+  if @offered?.fact.about != about { return false }
+  @offered = none
+  true
+}
+
+fn widen(
+  list: Staff,
+  released: [Fact],
+  caller: Employee,
+  about: TopicId,
+  day: time.Date,
+  promised: Promise,
+) -> Preview {
+  proved require list.employees.has(caller) and fits_all(caller, released)
+  proved require crowd_size(list, released) >= promised
+  claim result.fact.about == about and result.fact.day == day
+  claim fits(caller, result.fact) and result.crowd >= promised
+  claim result.crowd == crowd_size(list, released + [result.fact])
+  spec everyone = crowd_values(list, released, about, day)
+  spec hers = widening.group_of(
+    everyone,
+    value_of(caller, about, day),
+    list.topics[about].cuts(everyone),
+    promised,
+  )
+  claim result.fact.values == hers.deduped() and result.crowd == hers.size
+
+  values = crowd_values(list, released, about, day)
+  cuts = list.topics[about].cuts(values)
+  var group = widening.find_group(values, caller.value(about, day), cuts, promised)
+  crowd = group.size
+  group.dedup()
+  fact = Fact { about, day, values: group }
+  proof group_is_the_crowd(list, released, caller, fact, everyone, cuts, promised)
+  Preview { fact, crowd }
+}
+
+// Returns the values of everyone who fits what's been released, in order.
+fn crowd_values(list: Staff, released: [Fact], about: TopicId, day: time.Date) -> List<Int> {
+  claim result.is_sorted()
+    and is_permutation(result, listed_values(list.employees, released, about, day))
+
+  var values = List<Int>()
+  for done, employee in list.employees {
+    invariant values == listed_values(list.employees[..done], released, about, day)
+
+    if released.all(fact => fact.fits(employee)) { values.push(employee.value(about, day)) }
+  }
+
+  values.sorted()
+}
+
+// ## The terms of the claims
+
+spec fn value_of(employee: Employee, about: TopicId, day: time.Date) -> Int {
+  if about < employee.cells.size { employee.value(about, day) } else { 0 }
+}
+
+spec fn fits(employee: Employee, fact: Fact) -> Bool {
+  fact.values.has(value_of(employee, fact.about, fact.day))
+}
+
+spec fn fits_all(employee: Employee, facts: [Fact]) -> Bool {
+  every fact in facts { fits(employee, fact) }
+}
+
+spec fn crowd_size(list: Staff, facts: [Fact]) -> Int {
+  list.employees.count(employee => fits_all(employee, facts))
+}
+
+spec fn Cover.is_like(self, other: Cover) -> Bool {
+  identical(@staff, other.staff) and @promised == other.promised and @caller == other.caller
+}
+
+spec fn listed_values(
+  employees: [Employee],
+  released: [Fact],
+  about: TopicId,
+  day: time.Date,
+) -> [Int] {
+  employees.filter(each => fits_all(each, released)).map(each => value_of(each, about, day))
+}
+
+// ## Lemmas
+
+// Carries what's proved of a group of values over to the employees who have them.
+proof fn group_is_the_crowd(
+  list: Staff,
+  released: [Fact],
+  caller: Employee,
+  fact: Fact,
+  values: [Int],
+  cuts: [widening.Cut],
+  promised: Int,
+) {
+  spec own = value_of(caller, fact.about, fact.day)
+  spec group = widening.group_of(values, own, cuts, promised)
+  spec listed = listed_values(list.employees, released, fact.about, fact.day)
+
+  require list.employees.has(caller) and fits_all(caller, released)
+  require crowd_size(list, released) >= promised and is_permutation(values, listed)
+  require every value: Int { fact.values.has(value) == group.has(value) }
+
+  claim fits(caller, fact) and group.size >= promised
+  claim group.size == crowd_size(list, released + [fact])
+
+  listed_values_count(list.employees, released, caller, fact.about, fact.day)
+  widening.group_hides_caller(values, own, cuts, promised)
+  widening.group_is_whole(values, own, cuts, promised)
+  count_same(values, value => group.has(value), value => fact.values.has(value))
+  permutation_filter(values, listed, value => fact.values.has(value))
+  fact_counts_values(list.employees, released, fact)
+}
+
+proof fn listed_values_count(
+  employees: [Employee],
+  released: [Fact],
+  caller: Employee,
+  about: TopicId,
+  day: time.Date,
+) {
+  require employees.has(caller) and fits_all(caller, released)
+  claim listed_values(employees, released, about, day).has(value_of(caller, about, day))
+  claim listed_values(employees, released, about, day).size
+    == employees.count(each => fits_all(each, released))
+}
+
+proof fn fact_counts_values(employees: [Employee], released: [Fact], fact: Fact) {
+  claim employees.count(each => fits_all(each, released + [fact]))
+    == listed_values(employees, released, fact.about, fact.day)
+      .count(value => fact.values.has(value))
+
+  if employees.size > 0 {
+    fact_counts_values(employees[..employees.size - 1], released, fact)
+  }
+}
+
+// An answer's width doesn't give the caller away: anyone else who fits it, and what she released
+// before, would have had the same preview.
+pub proof fn crowd_gets_the_same_preview(
+  list: Staff,
+  released: [Fact],
+  caller: Employee,
+  other: Employee,
+  about: TopicId,
+  day: time.Date,
+  promised: Promise,
+) {
+  require about < list.topics.size and crowd_size(list, released) >= promised
+  require list.employees.has(caller) and fits_all(caller, released)
+  require list.employees.has(other) and fits_all(other, released)
+  claim if widen(list, released, caller, about, day, promised) returns hers
+      and widen(list, released, other, about, day, promised) returns theirs {
+    if fits(other, hers.fact) { theirs == hers }
+  }
+
+  if crowd_values(list, released, about, day) returns values
+      and list.topics[about].cuts(values) returns cuts {
+    own = value_of(caller, about, day)
+    others = value_of(other, about, day)
+    if widening.group_of(values, own, cuts, promised).has(others) {
+      widening.group_is_shared(values, own, others, cuts, promised)
+    }
+  }
+}
