@@ -4,6 +4,7 @@ import net
 import tasks
 import server/listener
 import ./setup { Promise }
+import ./switchboard { Switchboard }
 import ./talk
 
 data Options is cli.Cli {
@@ -25,13 +26,15 @@ fn main() {
   )
 
   address = options.listen
-  has_listened = listener.serve(
-    address.host,
-    address.port,
-    talk.options,
-    port => Console.line("listening on {address.line_with_port(port)}"),
-    connection => talk.handle_connection(edit connection, relay),
-    talk.send_goodbye,
-  )
-  if not has_listened { tasks.quit(1) }
+  with Switchboard = switchboard.new() {
+    has_listened = listener.serve(
+      address.host,
+      address.port,
+      talk.options,
+      port => Console.line("listening on {address.line_with_port(port)}"),
+      connection => talk.handle_connection(edit connection, relay),
+      talk.send_goodbye,
+    )
+    if not has_listened { tasks.quit(1) }
+  }
 }

@@ -1,12 +1,11 @@
 // Handles a new connection: its first line signs it in as a caller or as an adviser.
 import net
-import tasks
 import server/auth_throttle
 import server/config
 import server/listener
+import ./protocol
+import ./session
 import ./setup { Setup }
-
-const max_line_size = 4096
 
 pub const options: listener.Options = listener.Options {
   shutdown_timeout: 4s,
@@ -15,10 +14,16 @@ pub const options: listener.Options = listener.Options {
 
 pub fn handle_connection(edit connection: listener.Connection, relay: Setup) {
   connection.mark_idle()
-  line = connection.read_line(max_line_size).utf8_lossy()
+  line = connection.read_line(protocol.max_line_size).utf8_lossy()
   match line.words().list() {
-    ["CALL", token] => _ = sign_in(edit connection, token, relay.callers, relay)
-    ["ADVISE", token] => _ = sign_in(edit connection, token, relay.advisers, relay)
+    ["CALL", token] => {
+      _ = sign_in(edit connection, token, relay.callers, relay) else return
+      session.serve_caller(edit connection)
+    }
+    ["ADVISE", token] => {
+      name = sign_in(edit connection, token, relay.advisers, relay) else return
+      session.serve_adviser(edit connection, name)
+    }
     else => connection.send("ERROR sign-in-first\n")
   }
 }
@@ -34,6 +39,7 @@ fn sign_in(
     :valid(name) => {
       topics = relay.staff.topics.map(each => " {each.name}").join("")
       connection.send("WELCOME {relay.promised}\nTOPICS{topics}\n")
+      connection.idle_timeout = forever  // People wait and think. TCP keepalive drops a dead peer.
       return name
     }
     :invalid => connection.send("ERROR bad-token\n")

@@ -2,6 +2,7 @@
 // employee's value is an Int, so that the rules about crowds needn't know one kind from another.
 import json
 import time
+import ./protocol
 import ./widening { Cut }
 
 // The column's heading picks its kind: `office`, `grade:number` or `service:since`.
@@ -73,7 +74,7 @@ pub fn Topic.read_cell(self, text: Str) -> Cell fails BadCell {
 
 fn is_path(text: Str) -> Bool {
   text.split('/').all(part => not part.is_empty() and part == part.trim())
-    and not text.char_list().any(char => char.is_unsafe_to_print())
+    and protocol.is_plain(text)
 }
 
 // Returns where this path is among the sorted ones, or where it would go.

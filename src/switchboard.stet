@@ -1,0 +1,147 @@
+// Joins callers to advisers, in the order that they came, and carries what passes between them.
+// It's all that the connections share, and it's never told who a caller is.
+import shared_state { KeyQueue, SharedState, Table, Tx, Visitor }
+import tasks
+import ./protocol { Refusal }
+
+// Beyond this, the speaker is refused. Dropping the listener would let a caller cut off an adviser.
+const max_unread_events = 64
+const event_added = tasks.Notify.new()
+
+pub type Event = waiting | connected(adviser: Text) | said(Text) | ended
+
+// Each connection has a new one, which never leaves this module.
+type LineId = distinct Int
+
+type Role = caller | adviser(name: Text)
+
+data Line { role: Role, partner: LineId? = none, inbox: List<Event> = [] }
+
+pub type Board {
+  lines: Table<LineId, Line> = Table(),
+  waiting_callers: KeyQueue<LineId> = KeyQueue(),
+  waiting_advisers: KeyQueue<LineId> = KeyQueue(),
+  lines_opened: Int = 0,
+}
+
+fn Board.visit_tables(edit self, edit visitor: Visitor) {
+  @lines.visit(edit visitor)
+  @waiting_callers.visit(edit visitor)
+  @waiting_advisers.visit(edit visitor)
+}
+
+fn Board.open(edit self, take role: Role) -> LineId {
+  id = LineId(@lines_opened)
+  @lines_opened += 1
+  @lines.put(id, Line { role })
+  id
+}
+
+fn Board.close(edit self, edit tx: Tx, id: LineId) {
+  @end_call(edit tx, id)
+  @lines.remove(id)
+}
+
+fn Board.is_busy(self, id: LineId) -> Bool {
+  @lines.at(id).partner is not none or @waiting_callers.has(id) or @waiting_advisers.has(id)
+}
+
+fn Board.partner_of(self, id: LineId) -> LineId { @lines.at(id).partner else fail Refusal.no_call }
+
+fn Board.tell(edit self, edit tx: Tx, id: LineId, take event: Event) {
+  @lines.at_to_edit(id).inbox.push(event)
+  tx.wake_all(event_added.derive(Int(id)))
+}
+
+fn Board.wait_for_call(edit self, edit tx: Tx, id: LineId) {
+  if @is_busy(id) { fail Refusal.busy }
+  if @lines.at(id).role is :caller {
+    if @waiting_advisers.pop_front() is some(adviser) { return @connect(edit tx, id, adviser) }
+    @waiting_callers.push_back(id)
+  } else {
+    if @waiting_callers.pop_front() is some(caller) { return @connect(edit tx, caller, id) }
+    @waiting_advisers.push_back(id)
+  }
+
+  @tell(edit tx, id, :waiting)
+}
+
+fn Board.connect(edit self, edit tx: Tx, caller: LineId, adviser: LineId) {
+  :adviser(name) = copy @lines.at(adviser).role else panic("only advisers are in their queue")
+  for (id, partner) in [(caller, adviser), (adviser, caller)] {
+    @lines.at_to_edit(id).partner = partner
+    @tell(edit tx, id, :connected(name))
+  }
+}
+
+fn Board.say(edit self, edit tx: Tx, id: LineId, text: Str) {
+  partner = @partner_of(id)
+  if @lines.at(partner).inbox.size >= max_unread_events { fail Refusal.backlog }
+  @tell(edit tx, partner, :said(text))
+}
+
+// Ends this line's call, or its wait for one.
+fn Board.hang_up(edit self, edit tx: Tx, id: LineId) {
+  if not @is_busy(id) { fail Refusal.no_call }
+  @end_call(edit tx, id)
+}
+
+fn Board.end_call(edit self, edit tx: Tx, id: LineId) {
+  if @lines.at(id).partner is some(partner) { @disconnect(edit tx, partner) }
+  @disconnect(edit tx, id)
+}
+
+fn Board.disconnect(edit self, edit tx: Tx, id: LineId) {
+  @waiting_callers.remove(id)
+  @waiting_advisers.remove(id)
+  @lines.at_to_edit(id).partner = none
+  @tell(edit tx, id, :ended)
+}
+
+fn Board.take_events(edit self, id: LineId) -> List<Event> {
+  replace(edit @lines.at_to_edit(id).inbox, [])
+}
+
+// ## A connection's hold on its line
+
+pub shared port Switchboard = SharedState<Board>
+
+pub fn new() -> SharedState<Board> { shared_state.new(Board {}, Board.visit_tables) }
+
+// However a connection ends, even in a panic, its Handset is dropped, and that closes its line.
+pub unique type Handset { id: LineId } cleanup close(id)
+
+fn close(id: LineId) {
+  shared_state.change(Switchboard, (board, tx) => board.close(edit tx, id))
+}
+
+pub fn Handset.for_caller() -> Handset {
+  Handset { id: shared_state.change(Switchboard, (board, _) => board.open(:caller)) }
+}
+
+pub fn Handset.for_adviser(name: Str) -> Handset {
+  Handset { id: shared_state.change(Switchboard, (board, _) => board.open(:adviser(name))) }
+}
+
+pub fn Handset.wait_for_call(self) {
+  shared_state.change(Switchboard, (board, tx) => board.wait_for_call(edit tx, @id))
+}
+
+pub fn Handset.say(self, text: Str) {
+  shared_state.change(Switchboard, (board, tx) => board.say(edit tx, @id, text))
+}
+
+pub fn Handset.hang_up(self) {
+  shared_state.change(Switchboard, (board, tx) => board.hang_up(edit tx, @id))
+}
+
+pub fn Handset.take_events(self) -> List<Event> {
+  shared_state.change(Switchboard, (board, _) => board.take_events(@id))
+}
+
+pub fn Handset.has_events(self) -> Bool {
+  shared_state.read(Switchboard, board => not board.lines.at(@id).inbox.is_empty())
+}
+
+// This is woken at each new event.
+pub fn Handset.bell(self) -> tasks.Notify { event_added.derive(Int(@id)) }
