@@ -1,7 +1,8 @@
 // These tests run the real main on a simulated network and clock.
 import tasks
+import time
 import server/scenarios {
-  checkpoint, close, run_command, send_sigterm, wait, write_bytes, write_file,
+  checkpoint, close, move_clock, run_command, send_sigterm, wait, write_bytes, write_file,
 }
 
 const staff_list = """
@@ -205,5 +206,137 @@ test "a shutdown tells those who are waiting, and doesn't wait for them" with sc
     expect since.exit_codes() == [0]
     expect checkpoint().at - since.at < 1000
     expect receive("bea") == "ERROR shutting-down\n"
+  })
+}
+
+// ## Facts
+
+// The adviser asks, and this returns what the caller is shown.
+fn ask(adviser: Str, id: Str, topic: Str) -> Text {
+  expect send(adviser, "ASK {topic}") == "OK\n"
+  receive(id)
+}
+
+// The caller approves, and this returns what the adviser is told.
+fn approve(id: Str, adviser: Str, topic: Str) -> Text {
+  expect send(id, "APPROVE {topic}") == "OK\n"
+  receive(adviser)
+}
+
+fn set_time(text: Str) {
+  moment = time.parse(text) else panic("not a time")
+  move_clock(Duration.from_ms(moment.ms() - checkpoint().at))
+}
+
+test "each fact is previewed with its crowd, and released when it's approved" with scenarios {
+  with_relay(() => {
+    connect("ann", "pat")
+    expect ask("pat", "ann", "office") == "PREVIEW 4 office \"North\"\n"
+    expect receive("pat") == ""
+    expect approve("ann", "pat", "office") == "FACT office \"North\"\n"
+
+    // Four employees are on her grade, but only two of them are in the North.
+    expect ask("pat", "ann", "grade") == "PREVIEW 4 grade 3 to 5\n"
+    expect approve("ann", "pat", "grade") == "FACT grade 3 to 5\n"
+    expect send("pat", "ASK office") == "ERROR already-answered\n"
+  })
+}
+
+test "a declined fact isn't released, and costs the caller no cover" with scenarios {
+  with_relay(() => {
+    connect("ann", "pat")
+    expect ask("pat", "ann", "office") == "PREVIEW 4 office \"North\"\n"
+    expect send("ann", "DECLINE office\nAPPROVE office") == "OK\nERROR not-asked\n"
+    expect receive("pat") == "DECLINED office\n"
+    expect ask("pat", "ann", "grade") == "PREVIEW 4 grade 3\n"
+  })
+}
+
+test "nothing but the caller's approval of the open question releases a fact" with scenarios {
+  with_relay(() => {
+    connect("ann", "pat")
+    connect("eve", "quin")
+    expect send("ann", "APPROVE office") == "ERROR not-asked\n"
+    expect send("ann", "ASK office") == "ERROR bad-command\n"
+    expect send("pat", "ASK id") == "ERROR no-such-topic\n"
+
+    _ = ask("pat", "ann", "office")
+    expect send("pat", "ASK grade") == "ERROR question-open\n"
+    expect send("pat", "APPROVE office") == "ERROR bad-command\n"
+    expect send("eve", "APPROVE office") == "ERROR not-asked\n"
+    expect send("ann", "APPROVE grade\nDECLINE grade") == "ERROR not-asked\nERROR not-asked\n"
+
+    close("ann")
+    expect receive("pat") == "ENDED\n" and receive("quin") == ""
+    expect send("pat", "ASK office") == "ERROR no-call\n"
+  })
+}
+
+test "years of service stay true if midnight passes before they're approved" with scenarios {
+  with_relay(() => {
+    set_time("2027-02-28T23:59:00Z")
+    connect("ann", "pat")
+    expect ask("pat", "ann", "service") == "PREVIEW 4 service 7 years on 2027-02-28\n"
+    wait(2m)
+    expect approve("ann", "pat", "service") == "FACT service 7 years on 2027-02-28\n"
+
+    connect("bea", "quin")
+    expect ask("quin", "bea", "service") == "PREVIEW 4 service 8 years on 2027-03-01\n"
+  })
+}
+
+test "an approval that races a hang-up never lands in the adviser's next call" with scenarios {
+  with_relay(() => {
+    connect("ann", "pat")
+    _ = ask("pat", "ann", "office")
+    expect call("eve") == "WAITING\n"
+
+    (to_ann, to_pat) = simulate(only: [], () => {
+      tasks.all(() => send("ann", "APPROVE office"), () => send("pat", "HANGUP\nNEXT"))
+    })
+
+    events = (to_pat + receive("pat")).lines().filter(line => line != "OK").join(", ")
+    released = if to_ann.starts_with("OK\n") { "FACT office \"North\", " } else { "" }
+    expect events == "{released}ENDED, CONNECTED"
+  })
+}
+
+// ## Anonymity
+
+// Holds a whole call, and returns every byte of it that reached the adviser.
+fn advisers_record(id: Str) -> Text {
+  expect call(id) == "WAITING\n"
+  var record = send("pat", "NEXT")
+  for topic in ["office", "grade"] {
+    _ = ask("pat", id, topic)
+    record.add(approve(id, "pat", topic))
+  }
+
+  _ = send(id, "SAY Thank you.\nHANGUP")
+  close(id)
+  record + receive("pat")
+}
+
+test "an adviser can't tell a second call from a colleague's, and none is logged" with scenarios {
+  with_relay(() => {
+    _ = send("pat", "ADVISE {token("pat")}")
+    since = checkpoint()
+    first = advisers_record("ann")
+    expect first
+      == "OK\nCONNECTED\nFACT office \"North\"\nFACT grade 3 to 5\nSAID Thank you.\nENDED\n"
+    for id in ["ann", "bea", "cal", "dev"] { expect advisers_record(id) == first }
+    expect since.log_lines().is_empty() and since.output() == ""
+  })
+}
+
+test "a caller's earlier and concurrent calls leave no trace in her next" with scenarios {
+  with_relay(() => {
+    connect("ann", "pat")
+    _ = ask("pat", "ann", "office")
+    _ = approve("ann", "pat", "office")
+
+    expect send("ann-again", "CALL {token("ann")}") == "{welcome}WAITING\n"
+    expect advise("quin") == "OK\nCONNECTED\n"
+    expect ask("quin", "ann-again", "grade") == "CONNECTED quin\nPREVIEW 4 grade 3\n"
   })
 }

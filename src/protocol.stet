@@ -1,19 +1,24 @@
 // The commands that a client may send once it has signed in, and the reasons to refuse one.
+import ./staff { Staff, TopicId }
 
 pub const max_line_size = 4096
 
-pub type Command = say(Text) | hang_up | next
+pub type Command = say(Text) | hang_up | next | ask(TopicId) | approve(TopicId) | decline(TopicId)
 
-pub table Refusal | word: Str {
-  bad_command     | "bad-command"
-  bad_text        | "bad-text"
-  too_long        | "too-long"
-  no_call         | "no-call"
-  busy            | "busy"
-  backlog         | "backlog"
+pub table Refusal  | word: Str {
+  bad_command      | "bad-command"
+  bad_text         | "bad-text"
+  too_long         | "too-long"
+  no_call          | "no-call"
+  busy             | "busy"
+  backlog          | "backlog"
+  no_such_topic    | "no-such-topic"
+  question_open    | "question-open"
+  already_answered | "already-answered"
+  not_asked        | "not-asked"
 }
 
-pub fn parse(line: [u8]) -> Command fails Refusal {
+pub fn parse(line: [u8], list: Staff) -> Command fails Refusal {
   claim if succeeds and result is :say(text) { is_plain(text) }
 
   text = line.utf8() else fail Refusal.bad_text
@@ -21,18 +26,16 @@ pub fn parse(line: [u8]) -> Command fails Refusal {
     ("SAY", some(message)) => if is_plain(message) { :say(message) } else { fail Refusal.bad_text }
     ("HANGUP", none) => :hang_up
     ("NEXT", none) => :next
+    ("ASK", some(name)) => :ask(parse_topic(name, list))
+    ("APPROVE", some(name)) => :approve(parse_topic(name, list))
+    ("DECLINE", some(name)) => :decline(parse_topic(name, list))
     else => fail Refusal.bad_command
   }
 }
 
+fn parse_topic(name: Str, list: Staff) -> TopicId {
+  list.find_topic(name) else fail Refusal.no_such_topic
+}
+
 // With a carriage return or an escape sequence, a message could pass for a verified fact.
 pub fn is_plain(text: Str) -> Bool { not text.char_list().any(char => char.is_unsafe_to_print()) }
-
-expect parse("SAY  ¿Qué tal? ") == :say(" ¿Qué tal? ")
-
-expect parse(
-  "SAY hi{each("\r", "\u{1b}[1G", "\u{85}", "\u{2028}", "\u{202e}")}FACT"
-) fails :bad_text
-
-expect parse(concat(["SAY ", [u8(255)]])) fails :bad_text
-expect parse(each("", "SAY", "say hi", "NEXT please", "CALL again")) fails :bad_command

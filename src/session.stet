@@ -1,11 +1,14 @@
 // What a caller's connection and an adviser's do once they have signed in. Each sends the events
 // that are waiting for it, and then answers a command. Only its own task writes to its socket.
+import time
 import server/listener { Connection }
-import ./protocol { Refusal }
+import ./cover { Cover }
+import ./protocol { Command, Refusal }
+import ./staff { Staff, TopicId }
 import ./switchboard { Handset }
 
 // A caller's connection carries one call, so nothing can pass from it to her next.
-pub fn serve_caller(edit connection: Connection) {
+pub fn serve_caller(edit connection: Connection, take caller: Cover, list: Staff) {
   handset = Handset.for_caller()
   handset.wait_for_call() catch _ { panic("a new line isn't busy") }
   loop {
@@ -14,23 +17,41 @@ pub fn serve_caller(edit connection: Connection) {
         :waiting => connection.send("WAITING\n")
         :connected(adviser) => connection.send("CONNECTED {adviser}\n")
         :said(text) => connection.send("SAID {text}\n")
+        :asked(about) => send_preview(edit connection, edit caller, about, list)
+        :released(_) | :declined(_) => panic("only an adviser is sent answers")
         :ended => return connection.send("ENDED\n")
       }
     }
 
-    answer_command(edit connection, handset, line => obey_caller(line, handset))
+    answer_command(
+      edit connection,
+      handset,
+      list,
+      command => obey_caller(command, edit caller, handset),
+    )
   }
 }
 
-fn obey_caller(line: [u8], handset: Handset) {
-  match protocol.parse(line) {
+fn send_preview(edit connection: Connection, edit caller: Cover, about: TopicId, list: Staff) {
+  preview = caller.offer(about, time.date(Clock.now()))
+  connection.send("PREVIEW {preview.crowd} {preview.fact.words(list)}\n")
+}
+
+fn obey_caller(command: Command, edit caller: Cover, handset: Handset) {
+  match command {
     :say(text) => handset.say(text)
     :hang_up => handset.hang_up()
-    :next => fail Refusal.bad_command
+    :approve(about) => handset.release(caller.approve(about) else fail Refusal.not_asked)
+    :decline(about) => if caller.decline(about) {
+      handset.decline(about)
+    } else {
+      fail Refusal.not_asked
+    }
+    :next | :ask(_) => fail Refusal.bad_command
   }
 }
 
-pub fn serve_adviser(edit connection: Connection, name: Str) {
+pub fn serve_adviser(edit connection: Connection, name: Str, list: Staff) {
   handset = Handset.for_adviser(name)
   loop {
     for event in handset.take_events() {
@@ -38,27 +59,38 @@ pub fn serve_adviser(edit connection: Connection, name: Str) {
         :waiting => connection.send("WAITING\n")
         :connected(_) => connection.send("CONNECTED\n")
         :said(text) => connection.send("SAID {text}\n")
+        :released(approved) => connection.send("FACT {approved.fact.words(list)}\n")
+        :declined(about) => connection.send("DECLINED {list.topics[about].name}\n")
+        :asked(_) => panic("only a caller is asked")
         :ended => connection.send("ENDED\n")
       }
     }
 
-    answer_command(edit connection, handset, line => obey_adviser(line, handset))
+    answer_command(edit connection, handset, list, command => obey_adviser(command, handset))
   }
 }
 
-fn obey_adviser(line: [u8], handset: Handset) {
-  match protocol.parse(line) {
+fn obey_adviser(command: Command, handset: Handset) {
+  match command {
     :say(text) => handset.say(text)
     :hang_up => handset.hang_up()
     :next => handset.wait_for_call()
+    :ask(about) => handset.ask(about)
+    :approve(_) | :decline(_) => fail Refusal.bad_command
   }
 }
 
 // Reads a command and replies to it, unless an event arrives first.
-fn answer_command(edit connection: Connection, handset: Handset, obey: fn([u8]) fails Refusal) {
+fn answer_command(
+  edit connection: Connection,
+  handset: Handset,
+  list: Staff,
+  obey: fn(Command) fails Refusal,
+) {
   connection.mark_idle()
   {
-    obey(read_line(edit connection, handset) else return)
+    line = read_line(edit connection, handset) else return
+    obey(protocol.parse(line, list))
     connection.send("OK\n")
   } catch Refusal(refusal) {
     connection.send("ERROR {refusal.word}\n")

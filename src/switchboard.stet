@@ -2,20 +2,36 @@
 // It's all that the connections share, and it's never told who a caller is.
 import shared_state { KeyQueue, SharedState, Table, Tx, Visitor }
 import tasks
+import ./cover { Approved }
 import ./protocol { Refusal }
+import ./staff { TopicId }
 
 // Beyond this, the speaker is refused. Dropping the listener would let a caller cut off an adviser.
 const max_unread_events = 64
 const event_added = tasks.Notify.new()
 
-pub type Event = waiting | connected(adviser: Text) | said(Text) | ended
+pub type Event =
+  | waiting
+  | connected(adviser: Text)
+  | said(Text)
+  | asked(TopicId)
+  | released(Approved)
+  | declined(TopicId)
+  | ended
 
 // Each connection has a new one, which never leaves this module.
 type LineId = distinct Int
 
 type Role = caller | adviser(name: Text)
 
-data Line { role: Role, partner: LineId? = none, inbox: List<Event> = [] }
+data Line {
+  role: Role,
+  partner: LineId? = none,
+  inbox: List<Event> = [],
+  // These two are for a caller's line, which only ever carries one call.
+  has_question: Bool = false,
+  answered: List<TopicId> = [],
+}
 
 pub type Board {
   lines: Table<LineId, Line> = Table(),
@@ -80,6 +96,26 @@ fn Board.say(edit self, edit tx: Tx, id: LineId, text: Str) {
   @tell(edit tx, partner, :said(text))
 }
 
+// One question is open at a time, since each answer depends on those before it.
+fn Board.ask(edit self, edit tx: Tx, adviser: LineId, about: TopicId) {
+  caller = @partner_of(adviser)
+  edit line = @lines.at_to_edit(caller)
+  if line.has_question { fail Refusal.question_open }
+  if line.answered.has(about) { fail Refusal.already_answered }
+  line.has_question = true
+  @tell(edit tx, caller, :asked(about))
+}
+
+fn Board.release(edit self, edit tx: Tx, caller: LineId, approved: Approved) {
+  @close_question(edit tx, caller, :released(approved))
+  @lines.at_to_edit(caller).answered.push(approved.fact.about)
+}
+
+fn Board.close_question(edit self, edit tx: Tx, caller: LineId, take outcome: Event) {
+  @tell(edit tx, @partner_of(caller), outcome)
+  @lines.at_to_edit(caller).has_question = false
+}
+
 // Ends this line's call, or its wait for one.
 fn Board.hang_up(edit self, edit tx: Tx, id: LineId) {
   if not @is_busy(id) { fail Refusal.no_call }
@@ -129,6 +165,21 @@ pub fn Handset.wait_for_call(self) {
 
 pub fn Handset.say(self, text: Str) {
   shared_state.change(Switchboard, (board, tx) => board.say(edit tx, @id, text))
+}
+
+pub fn Handset.ask(self, about: TopicId) {
+  shared_state.change(Switchboard, (board, tx) => board.ask(edit tx, @id, about))
+}
+
+pub fn Handset.release(self, approved: Approved) {
+  shared_state.change(Switchboard, (board, tx) => board.release(edit tx, @id, approved))
+}
+
+pub fn Handset.decline(self, about: TopicId) {
+  shared_state.change(
+    Switchboard,
+    (board, tx) => board.close_question(edit tx, @id, :declined(about)),
+  )
 }
 
 pub fn Handset.hang_up(self) {

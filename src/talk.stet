@@ -3,6 +3,7 @@ import net
 import server/auth_throttle
 import server/config
 import server/listener
+import ./cover { Cover }
 import ./protocol
 import ./session
 import ./setup { Setup }
@@ -17,12 +18,14 @@ pub fn handle_connection(edit connection: listener.Connection, relay: Setup) {
   line = connection.read_line(protocol.max_line_size).utf8_lossy()
   match line.words().list() {
     ["CALL", token] => {
-      _ = sign_in(edit connection, token, relay.callers, relay) else return
-      session.serve_caller(edit connection)
+      id = sign_in(edit connection, token, relay.callers, relay) else return
+      caller = Cover.new(relay.staff, id, relay.promised)
+        else panic("the tokens and the promise were checked against the staff list")
+      session.serve_caller(edit connection, caller, relay.staff)
     }
     ["ADVISE", token] => {
       name = sign_in(edit connection, token, relay.advisers, relay) else return
-      session.serve_adviser(edit connection, name)
+      session.serve_adviser(edit connection, name, relay.staff)
     }
     else => connection.send("ERROR sign-in-first\n")
   }

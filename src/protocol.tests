@@ -1,0 +1,18 @@
+fn read(line: [u8]) -> Command { parse(line, staff.parse("id,office,grade:number\n")) }
+
+expect read("SAY  ¿Qué tal? ") == :say(" ¿Qué tal? ")
+
+expect read(
+  "SAY hi{each("\r", "\u{1b}[1G", "\u{85}", "\u{2028}", "\u{202e}")}FACT"
+) fails Refusal.bad_text
+
+expect read(concat(["SAY ", [u8(255)]])) fails Refusal.bad_text
+
+expect read(
+  each("", "SAY", "say hi", "NEXT please", "CALL again", "APPROVE")
+) fails Refusal.bad_command
+
+expect read("ASK grade") == :ask(1)
+expect read("APPROVE office") == :approve(0)
+expect read("DECLINE office") == :decline(0)
+expect read(each("ASK id", "ASK ", "APPROVE office grade")) fails Refusal.no_such_topic
