@@ -3,9 +3,16 @@ import cli
 import net
 import tasks
 import server/listener
+import ./cover { Cover }
+import ./session
 import ./setup { Promise }
-import ./switchboard { Switchboard }
+import ./switchboard { Handset, Switchboard }
 import ./talk
+
+// There's no way around the claims in session.stet, by which a fact is previewed and then approved.
+claim never uses Cover.offer except [session.send_preview]
+claim never uses Cover.approve except [session.obey_caller]
+claim never uses Handset.release except [session.obey_caller]
 
 data Options is cli.Cli {
   listen: net.Address,       // where callers and advisers connect

@@ -2,7 +2,7 @@
 // that are waiting for it, and then answers a command. Only its own task writes to its socket.
 import time
 import server/listener { Connection }
-import ./cover { Cover }
+import ./cover { Cover, Preview }
 import ./protocol { Command, Refusal }
 import ./staff { Staff, TopicId }
 import ./switchboard { Handset }
@@ -33,11 +33,28 @@ pub fn serve_caller(edit connection: Connection, take caller: Cover, list: Staff
 }
 
 fn send_preview(edit connection: Connection, edit caller: Cover, about: TopicId, list: Staff) {
+  // What's put on offer is sent to the caller, with its crowd.
+  claim if succeeds {
+    any Cover.offer(_, _, _) returned preview {
+      Connection.send(_, preview_line(preview, list).bytes) returned _
+    }
+  }
+
   preview = caller.offer(about, time.date(Clock.now()))
-  connection.send("PREVIEW {preview.crowd} {preview.fact.words(list)}\n")
+  connection.send(preview_line(preview, list))
+}
+
+fn preview_line(preview: Preview, list: Staff) -> Text {
+  "PREVIEW {preview.crowd} {preview.fact.words(list)}\n"
 }
 
 fn obey_caller(command: Command, edit caller: Cover, handset: Handset) {
+  // A fact goes to the adviser only on the caller's command, and it's the one that was on offer.
+  claim before Handset.release(_, approved) {
+    command is :approve(about)
+      and any Cover.approve(_, given) returned answer { given == about and answer == approved }
+  }
+
   match command {
     :say(text) => handset.say(text)
     :hang_up => handset.hang_up()
