@@ -3,4 +3,4 @@ stet 55 sha384:26ddffcae810c9e652173bd82c143449b901fbec22662ef3d37be99e9c436ea6b
 // All that this program may access. It writes no file and connects to nothing.
 limits src/main.stet
   may listen on $--listen
-  may read $--staff, $--caller-tokens, $--adviser-tokens
+  may read $--staff, $--caller-tokens, $--adviser-tokens, $TLS_CERT, $TLS_KEY

@@ -28,7 +28,7 @@ fn token_file(names: [Text]) -> Text { names.map(name => "{name} 0 {token(name)}
 
 // Starts the relay with a promise of three, and runs `scenario` against it.
 fn with_relay(scenario: fn()) {
-  arguments = "--listen 127.0.0.1:8090 --promise 3 {files}"
+  arguments = "PLAINTEXT=1 --listen 127.0.0.1:8090 --promise 3 {files}"
   caller_tokens = token_file(employees)
   adviser_tokens = token_file(advisers)
   scenarios.run(

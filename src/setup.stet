@@ -1,5 +1,6 @@
 // What the operator gives the relay. It's read once, and never changes while the relay runs.
 import io
+import tls
 import server/config
 import ./staff { Staff }
 
@@ -11,6 +12,7 @@ pub type Setup {
   pub readonly callers: config.Tokens,
   pub readonly advisers: config.Tokens,
   pub readonly promised: Promise,
+  pub readonly identity: tls.Identity?,  // none if the operator has turned TLS off
 }
 
 pub fn load(staff_file: Path, caller_file: Path, adviser_file: Path, promised: Promise) -> Setup {
@@ -27,7 +29,8 @@ pub fn load(staff_file: Path, caller_file: Path, adviser_file: Path, promised: P
   }
 
   check_everyone_can_call(list, callers)
-  Setup { staff: Frozen.of(list), callers, advisers, promised }
+  identity = config.identity_from_settings("PLAINTEXT", "TLS_CERT", "TLS_KEY")
+  Setup { staff: Frozen.of(list), callers, advisers, promised, identity }
 }
 
 // An employee with no token can't be the caller, so she would hide nobody in a crowd.

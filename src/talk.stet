@@ -1,5 +1,6 @@
 // Handles a new connection: its first line signs it in as a caller or as an adviser.
 import net
+import tls { Tls }
 import server/auth_throttle
 import server/config
 import server/listener
@@ -14,6 +15,11 @@ pub const options: listener.Options = listener.Options {
 }
 
 pub fn handle_connection(edit connection: listener.Connection, relay: Setup) {
+  // Without TLS, whoever runs the office network could read a caller's token.
+  if relay.identity is some(identity) {
+    connection.start_tls(socket => Tls.accept(socket, identity, [], none) is :secured)
+  }
+
   connection.mark_idle()
   line = connection.read_line(protocol.max_line_size).utf8_lossy()
   match line.words().list() {

@@ -19,8 +19,12 @@ fn main() {
     "--caller-tokens=callers",
     "--adviser-tokens=advisers",
   ])
-  :started(relay) = exec.start(command, exec.Start { output: :pipe, error: :inherit })
-    else panic("the relay didn't start")
+  :started(relay) = exec.start(command, exec.Start {
+    output: :pipe,
+    error: :inherit,
+    settings: [exec.EnvVar { name: "PLAINTEXT", value: "1" }],
+  }) else panic("the relay didn't start")
+
   if Exec.stream(relay, :output)?.next() is none { panic("the relay didn't start") }
 
   caller = net.connect("127.0.0.1", port)

@@ -1,0 +1,81 @@
+#!/usr/bin/env python3
+"""Holds a call over TLS with the built relay, and checks that its log doesn't mention the caller."""
+import os
+import pathlib
+import socket
+import ssl
+import subprocess
+
+port = int(os.environ["PORT"])
+pathlib.Path("staff.csv").write_text("id,office\nannika,North/York\nbeatrix,North/Leeds\n")
+pathlib.Path("callers").write_text("annika 0 secret-token-of-annika\nbeatrix 0 secret-token-of-beatrix\n")
+pathlib.Path("advisers").write_text("pat 0 secret-token-of-pat\n")
+subprocess.run(
+    "openssl req -x509 -newkey ec -pkeyopt ec_paramgen_curve:P-256 -nodes -keyout key.pem"
+    " -out cert.pem -subj /CN=localhost -addext subjectAltName=DNS:localhost".split(),
+    check=True,
+    capture_output=True,
+)
+command = [
+    os.environ["PROGRAM"],
+    f"--listen=127.0.0.1:{port}",
+    "--promise=2",
+    "--staff=staff.csv",
+    "--caller-tokens=callers",
+    "--adviser-tokens=advisers",
+]
+
+
+def connect():
+    return socket.create_connection(("127.0.0.1", port), timeout=20)
+
+
+def connect_securely():
+    context = ssl.create_default_context(cafile="cert.pem")
+    return context.wrap_socket(connect(), server_hostname="localhost").makefile("rw")
+
+
+def exchange(client, line, *replies):
+    if line:
+        print(line, file=client, flush=True)
+    for reply in replies:
+        heard = client.readline()
+        assert heard == reply + "\n", (heard, reply)
+
+
+# It never falls back to plain text unless it's told to.
+assert subprocess.run(command, capture_output=True, timeout=20).returncode == 2
+
+settings = {**os.environ, "TLS_CERT": "cert.pem", "TLS_KEY": "key.pem"}
+relay = subprocess.Popen(
+    command, env=settings, stdout=subprocess.PIPE, stderr=subprocess.STDOUT, text=True
+)
+try:
+    while not relay.stdout.readline().startswith("listening"):
+        assert relay.poll() is None, "the relay didn't start"
+
+    plain = connect()
+    plain.sendall(b"CALL secret-token-of-annika\n")
+    try:
+        assert b"WELCOME" not in plain.recv(100)
+    except ConnectionResetError:
+        pass
+
+    exchange(connect_securely(), "CALL annika", "ERROR bad-token")
+    ann, pat = connect_securely(), connect_securely()
+    exchange(ann, "CALL secret-token-of-annika", "WELCOME 2", "TOPICS office", "WAITING")
+    exchange(pat, "ADVISE secret-token-of-pat", "WELCOME 2", "TOPICS office")
+    exchange(pat, "NEXT", "OK", "CONNECTED")
+    exchange(pat, "ASK office", "OK")
+    exchange(ann, None, "CONNECTED pat", 'PREVIEW 2 office "North"')
+    exchange(ann, "APPROVE office", "OK")
+    ann.close()
+    exchange(pat, None, 'FACT office "North"', "ENDED")
+
+    relay.terminate()
+    log = relay.stdout.read()
+    assert relay.wait(timeout=20) == 0
+    for private in ["annika", "North", "127.0.0.1"]:
+        assert private not in log, log
+finally:
+    relay.kill()
