@@ -1,34 +1,109 @@
-// Tries the built relay on real sockets. It runs in an empty folder, with the program's path in
-// PROGRAM and a free port in PORT.
+// Tries the built relay at full size on real sockets: a staff list of 100,000, and a queue of 500
+// callers. It runs in an empty folder, with the program's path in PROGRAM and a free port in PORT.
 import exec
 import io
 import net
 import settings
 
+const employee_count = 100_000
+const caller_count = 500
+const promised = 5
+
+// Everyone's pay is different, and there are 20,000 teams, so those topics have the most cuts.
+const topics = ["pay", "team", "office", "grade", "service"]
+
+fn write_files() {
+  var staff = "id,pay:number,team,office,grade:number,service:since\n", tokens = ""
+  for n in 0..employee_count {
+    office = n * 31 % 997
+    staff.add("e{n},{n},team {n % 20_000},region {office % 20}/office {office},")
+    staff.add("{n % 13},{1985 + n % 41}-06-01\n")
+    tokens.add("e{n} 0 secret-token-of-e{n}\n")
+  }
+
+  io.save("staff.csv", staff)
+  io.save("callers", tokens)
+  io.save("advisers", "pat 0 secret-token-of-pat\n")
+}
+
+unique type Client { socket: net.Conn, unread: Text = "" }
+
+fn Client.send(self, line: Str) { @socket.add("{line}\n".bytes) }
+
+// Skips to the next line that begins with this word, and returns the rest of it.
+fn Client.wait_for(edit self, word: Str) -> Text {
+  loop {
+    end = @unread.find('\n') else {
+      @unread.add((@socket.next() else panic("the relay hung up")).utf8_lossy())
+      continue
+    }
+
+    line = copy @unread[..end]
+    @unread = copy @unread[end + 1..]
+    if line.starts_with("ERROR") { panic("the relay refused a command") }
+    if line.strip_prefix(word) is some(rest) { return copy rest.trim_start() }
+  }
+}
+
+fn sign_in(port: net.Port, line: Str) -> Client {
+  var client = Client { socket: net.connect("127.0.0.1", port) }
+  client.send(line)
+  _ = client.wait_for("TOPICS")
+  client
+}
+
+// Asks about every topic, beginning with the one at `first`, and approves every answer.
+fn release_everything(edit adviser: Client, edit caller: Client, first: Int) {
+  var last_crowd = employee_count
+  for topic in topics[first..] + topics[..first] {
+    adviser.send("ASK {topic}")
+    preview = caller.wait_for("PREVIEW")
+    (count, words) = preview.cut(' ')
+    crowd = count.to_int() else panic("a preview has no crowd")
+    if not (promised <= crowd <= last_crowd) { panic("a crowd is the wrong size") }
+    last_crowd = crowd
+
+    caller.send("APPROVE {topic}")
+    if adviser.wait_for("FACT") != words { panic("a fact differs from its preview") }
+  }
+
+  if last_crowd >= 4 * promised { panic("the answers are wider than they need to be") }
+}
+
 fn main() {
   program = Env.get("PROGRAM") else panic("PROGRAM isn't set")
   port = settings.port("PORT") else panic("PORT isn't set")
-  io.save("staff.csv", "id\nann\nbea\n")
-  io.save("callers", "ann 0 secret-token-of-ann\nbea 0 secret-token-of-bea\n")
-  io.save("advisers", "pat 0 secret-token-of-pat\n")
+  write_files()
 
   command = exec.any_program(program, [
     "--listen=127.0.0.1:{port}",
-    "--promise=2",
+    "--promise={promised}",
     "--staff=staff.csv",
     "--caller-tokens=callers",
     "--adviser-tokens=advisers",
   ])
-  :started(relay) = exec.start(command, exec.Start {
-    output: :pipe,
-    error: :inherit,
-    settings: [exec.EnvVar { name: "PLAINTEXT", value: "1" }],
-  }) else panic("the relay didn't start")
-
+  plain_text = exec.EnvVar { name: "PLAINTEXT", value: "1" }
+  start = exec.Start { output: :pipe, error: :inherit, settings: [plain_text] }
+  :started(relay) = exec.start(command, start) else panic("the relay didn't start")
   if Exec.stream(relay, :output)?.next() is none { panic("the relay didn't start") }
 
-  caller = net.connect("127.0.0.1", port)
-  caller.add("CALL secret-token-of-ann\n".bytes)
-  if not (caller.next() else []).starts_with("WELCOME 2\n") { panic("no welcome") }
+  var callers = List<Client>()
+  for n in 0..caller_count {
+    callers.push(sign_in(port, "CALL secret-token-of-e{n * 199}"))
+  }
+
+  var adviser = sign_in(port, "ADVISE secret-token-of-pat")
+  for n, edit caller in callers {
+    adviser.send("NEXT")
+    _ = caller.wait_for("CONNECTED")
+    if n % 26 == 0 {
+      release_everything(edit adviser, edit caller, n % topics.size)
+    }
+
+    caller.send("SAY {n}\nHANGUP")
+    if adviser.wait_for("SAID") != "{n}" { panic("a caller was served out of turn") }
+    _ = adviser.wait_for("ENDED")
+  }
+
   if exec.stop(relay, :term, 10s) is not :exited(0) { panic("the relay didn't stop cleanly") }
 }
