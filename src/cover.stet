@@ -1,5 +1,6 @@
 // A caller's cover: what she has released in this call, and what she's being asked to release.
 // It's the only thing that knows which employee she is, and it ends with her connection.
+import cores
 import time
 import ./setup { Promise }
 import ./staff { Employee, Staff, TopicId }
@@ -61,13 +62,20 @@ pub fn Cover.new(take list: Frozen<Staff>, id: Str, promised: Promise) -> Cover?
 }
 
 // Works out the answer on a topic, and holds it until the caller approves or declines it.
-pub fn Cover.offer(edit self, about: TopicId, day: time.Date) -> Preview {
-  claim result.fact.about == about and result.fact.day == day
+// Returns none if the task is canceled first.
+pub fn Cover.offer(edit self, about: TopicId, day: time.Date) -> Preview? {
+  claim if result is some(preview) { preview.fact.about == about and preview.fact.day == day }
   claim @offered == result and @is_like(old self) and @released == old @released
 
-  preview = widen(@staff, @released, @caller, about, day, @promised)
-  @offered = preview
-  preview
+  // How long this takes depends on the answer. If it held up the other connections, an adviser
+  // could time it, and learn something of an answer that's then declined.
+  @offered = cores.compute(() => @preview(about, day))
+  @offered
+}
+
+// A closure is told nothing of the claims on Cover, and a method is.
+fn Cover.preview(self, about: TopicId, day: time.Date) -> Preview {
+  widen(@staff, @released, @caller, about, day, @promised)
 }
 
 // Releases what's on offer. Returns none, and releases nothing, unless it's about this topic.

@@ -53,7 +53,7 @@ fn call(people: [Person], id: Int, promised: Promise, steps: [(Question, Bool)])
   list = staff_of(people)
   var caller = Cover.new(list, "{id}", promised) else panic("she's listed"), told = List<Text>()
   for (question, is_approved) in steps {
-    preview = caller.offer(Int(question), today())
+    preview = caller.offer(Int(question), today()) else panic("nothing cancels this")
     words = preview.fact.words(list)
     expect is_true_of(people[id], words)
     expect preview.crowd == count_fitting(people, told + [words])

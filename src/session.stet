@@ -35,12 +35,12 @@ pub fn serve_caller(edit connection: Connection, take caller: Cover, list: Staff
 fn send_preview(edit connection: Connection, edit caller: Cover, about: TopicId, list: Staff) {
   // What's put on offer is sent to the caller, with its crowd.
   claim if succeeds {
-    any Cover.offer(_, _, _) returned preview {
-      Connection.send(_, preview_line(preview, list).bytes) returned _
+    any Cover.offer(_, _, _) returned offered {
+      offered is some(preview) and Connection.send(_, preview_line(preview, list).bytes) returned _
     }
   }
 
-  preview = caller.offer(about, time.date(Clock.now()))
+  preview = caller.offer(about, time.date(Clock.now())) else fail listener.EndReason.aborted
   connection.send(preview_line(preview, list))
 }
 

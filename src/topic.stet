@@ -110,7 +110,7 @@ pub fn Topic.cuts(self, values: [Int]) -> List<Cut> {
   // Regions go before offices, and large ones before small. So a tiny office stays in its own
   // region if it can, and widens the answers of as few other people as possible.
   var branches = @branches(distinct)
-  branches.sort_by(branch => (branch.depth, -headcount(values, branch.span)))
+  branches.sort_by(branch => (branch.depth, -headcount(values, branch.span), -branch.span.low))
   own_answers = branches.map(branch => branch.span)
 
   // Those that are too small for an answer of their own share one with their neighbors in the list.
