@@ -12,6 +12,7 @@ import ./setup { Setup }
 pub const options: listener.Options = listener.Options {
   shutdown_timeout: 4s,
   files_per_connection: 0,
+  memory_per_connection: 64 << 10,  // mostly the buffers of TLS
 }
 
 pub fn handle_connection(edit connection: listener.Connection, relay: Setup) {
