@@ -14,11 +14,7 @@ pub fn find_group(take values: List<Int>, own: Int, cuts: [Cut], promised: Int) 
   proved require values.is_sorted()
   claim result == group_of(old values, own, cuts, promised)
 
-  for done, cut in cuts {
-    invariant values.is_sorted() and values == group_of(old values, own, cuts[..done], promised)
-
-    try_cut(edit values, own, cut, promised)
-  }
+  for cut in cuts { try_cut(edit values, own, cut, promised) }
 
   values
 }
@@ -45,8 +41,6 @@ proof fn sides_of_cut(group: [Int], cut: Cut, from: Int, to: Int) {
   require every at, value in group { is_inside(value, cut) == (from <= at < to) }
   claim side(group, cut, true) == group[from..to]
   claim side(group, cut, false) == group[..from] + group[to..]
-
-  prove group == group[..from] + group[from..to] + group[to..]
 }
 
 // ## What find_group means
