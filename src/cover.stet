@@ -1,5 +1,5 @@
 // A caller's cover: what she has released in this call, and what she's being asked to release.
-// It's the only thing that knows which employee she is, and it ends with her connection.
+// It belongs to her connection alone, and ends with it.
 import cores
 import time
 import ./setup { Promise }
@@ -65,6 +65,10 @@ pub fn Cover.new(take list: Frozen<Staff>, id: Str, promised: Promise) -> Cover?
 // Returns none if the task is canceled first.
 pub fn Cover.offer(edit self, about: TopicId, day: time.Date) -> Preview? {
   claim if result is some(preview) { preview.fact.about == about and preview.fact.day == day }
+  claim if result is some(preview) {
+    preview == widen(@staff, @released, @caller, about, day, @promised)
+  }
+
   claim @offered == result and @is_like(old self) and @released == old @released
 
   // How long this takes depends on the answer. If it held up the other connections, an adviser
@@ -73,7 +77,7 @@ pub fn Cover.offer(edit self, about: TopicId, day: time.Date) -> Preview? {
   @offered
 }
 
-// A closure is told nothing of the claims on Cover, and a method is.
+// This is a method so that it can assume the claims on Cover, which the closure above can't.
 fn Cover.preview(self, about: TopicId, day: time.Date) -> Preview {
   widen(@staff, @released, @caller, about, day, @promised)
 }
