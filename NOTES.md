@@ -13,3 +13,16 @@
 4. An answer's width doesn't give me away: everyone in my crowd would have been offered the same one.
 5. Nothing that the relay tells an adviser or writes down says who I am, or ties one of my calls to another.
 6. What's said in my call reaches only the other person in it, and can't pass for a verified fact.
+
+## Other rules
+- The relay doesn't start unless every employee has a token, and every caller's token is an employee's. Someone who can't call would hide nobody.
+- Nor does it start with fewer employees than the promise, a repeated id, a blank or malformed cell, a name that's also a group (`North` beside `North/York`), or a token that's both a caller's and an adviser's. It exits with 2.
+- A topic's name is made of lower-case letters, digits, `-` and `_`.
+- A question always gets a preview. If nothing narrower is safe, the answer covers the whole crowd that remains.
+- An answer is made of values that people in the crowd really have, so a preview tells the caller a little about her colleagues, though not who they are.
+- Earlier questions get the narrower answers, so an adviser should ask first for what matters most.
+- An adviser isn't shown a declined answer or a crowd's size. She may ask a declined question again, but not an answered one.
+- Years are whole years, on the day of the question in UTC. One from 29 February is complete on 1 March, and someone who hasn't started has 0.
+- Callers and advisers are each served in the order that they began to wait. Once signed in, nobody is dropped for being silent.
+- The other person sees the same `ENDED` for a hang-up as for a lost connection, and a call can't be resumed.
+- `SAY` is refused with `backlog` while 64 messages are waiting to be sent to the other person, and with `bad-text` if it has a tab, another control character or a mark that changes the direction of text.

@@ -1,0 +1,2 @@
+# These are for the demo. Real tokens have to be random.
+pat 0 demo-token-for-pat
