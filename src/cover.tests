@@ -1,6 +1,7 @@
 import random
+import ./plain_model { Person, count_fitting, is_true_of }
 
-// ## A plain model, which reads a fact's words as a person would
+// ## Calls, as the plain model reads them
 
 table Office | path: Str {
   leeds      | "UK/North/Leeds"
@@ -13,48 +14,32 @@ table Office | path: Str {
 
 type Small = Int where 0 <= it <= 5
 type Question = office | grade | service
-data Person { office: Office, grade: Small, years: Small }
 
-fn today() -> time.Date { time.Date.of(2027, 1, 8) else panic("that's a date") }
+fn today() -> time.Date { plain_model.date("2027-01-08") }
+
+fn person(office: Office, grade: Small, years: Small) -> Person {
+  Person { office: office.path, grade, start: plain_model.date("{2026 - years}-01-09") }
+}
 
 fn staff_of(people: [Person]) -> Frozen<Staff> {
-  var text = "id,office,grade:number,service:since\n"
-  for id, each in people {
-    text.add("{id},{each.office.path},{each.grade},{2026 - each.years}-01-09\n")
-  }
-
-  Frozen.of(staff.parse(text) catch _ { panic("that's a staff list") })
+  Frozen.of(staff.parse(plain_model.staff_file(people)) catch _ { panic("that's a staff list") })
 }
 
-fn is_true_of(person: Person, words: Str) -> Bool {
-  match words.trim_suffix(" years on 2027-01-08").words().list() {
-    ["office", ..] => words.trim_prefix("office ")
-      .split_text(" or ")
-      .any(name => "{person.office.path}/".starts_with("{name.trim_chars("\"")}/"))
-    ["grade", exact] => exact == "{person.grade}"
-    ["grade", low, "to", high] => is_between(person.grade, low, high)
-    ["service", exact] => exact == "{person.years}"
-    ["service", low, "to", high] => is_between(person.years, low, high)
-    else => panic("not a fact")
-  }
+data Step { question: Question, is_approved: Bool, day: time.Date }
+
+fn asked_today(steps: [(Question, Bool)]) -> List<Step> {
+  steps.map(((question, is_approved)) => Step { question, is_approved, day: today() })
 }
 
-fn is_between(value: Int, low: Str, high: Str) -> Bool {
-  low.to_int() is some(from) and high.to_int() is some(to) and from <= value <= to
-}
-
-fn count_fitting(people: [Person], facts: [Text]) -> Int {
-  people.count(person => facts.all(words => is_true_of(person, words)))
-}
-
-// Has this person answer each question that's paired with true, and decline the others. Returns
-// what the adviser is told.
-fn call(people: [Person], id: Int, promised: Promise, steps: [(Question, Bool)]) -> List<Text> {
+// Has this person approve or decline each question, and returns what the adviser is told.
+fn call(people: [Person], id: Int, promised: Promise, steps: [Step]) -> List<Text> {
   list = staff_of(people)
   var caller = Cover.new(list, "{id}", promised) else panic("she's listed"), told = List<Text>()
-  for (question, is_approved) in steps {
-    preview = caller.offer(Int(question), today()) else panic("nothing cancels this")
+  for Step { question, is_approved, day } in steps {
+    preview = caller.offer(Int(question), day) else panic("nothing cancels this")
     words = preview.fact.words(list)
+    expect words.starts_with("{question.name} ")
+    expect question is not :service or words.ends_with(" on {day}")
     expect is_true_of(people[id], words)
     expect preview.crowd == count_fitting(people, told + [words])
     expect preview.crowd >= promised
@@ -72,7 +57,7 @@ fn call(people: [Person], id: Int, promised: Promise, steps: [(Question, Bool)])
 
 // An adviser with the staff list can work out what each employee would have answered. That has to
 // tell her no more than the words do.
-fn check_every_caller(people: [Person], promised: Promise, steps: [(Question, Bool)]) {
+fn check_every_caller(people: [Person], promised: Promise, steps: [Step]) {
   calls = List.filled_by(people.size, id => call(people, id, promised, steps))
   for told in calls {
     expect calls.count(each => each == told) == count_fitting(people, told)
@@ -80,27 +65,48 @@ fn check_every_caller(people: [Person], promised: Promise, steps: [(Question, Bo
 }
 
 test "facts are true, fit the crowd that was shown, and single nobody out" (
-  people: List<Person>,
+  rows: List<(Office, Small, Small)>,
   extra: Small,
   steps: [(Question, Bool); 4],
 ) {
+  people = rows.map(((office, grade, years)) => person(office, grade, years))
   promised: Promise = 2 + extra
   if people.size < promised {
     expect Cover.new(staff_of(people), "0", promised) is none
   } else {
-    check_every_caller(people, promised, steps)
+    check_every_caller(people, promised, asked_today(steps))
   }
 }
 
 test "the same holds in a firm that's large enough for three answers to narrow the crowd" {
   var rng = random.new(each(1, 2, 3))
-  people = List.filled_by(90, _ => Person {
-    office: Office.all[min(rng.below(6), rng.below(6))],
-    grade: min(rng.below(6), rng.below(6)),
-    years: rng.below(6),
+  people = List.filled_by(
+    90,
+    _ => person(
+      office: Office.all[min(rng.below(6), rng.below(6))],
+      grade: min(rng.below(6), rng.below(6)),
+      years: rng.below(6),
+    ),
+  )
+
+  steps = asked_today([(:grade, true), (:office, true), (:service, true)])
+  check_every_caller(people, each(2, 5), steps)
+}
+
+test "the same holds for awkward names, numbers and dates" (
+  seed: u64,
+  answers: [(Question, Bool); 4],
+) {
+  var rng = random.new(seed)
+  promised: Promise = 2 + rng.below(3)
+  people = plain_model.awkward_firm(edit rng, promised + rng.below(24))
+  steps = answers.map(((question, is_approved)) => Step {
+    question,
+    is_approved,
+    day: plain_model.awkward_day(edit rng, 2027 + rng.below(2)),
   })
 
-  check_every_caller(people, each(2, 5), [(:grade, true), (:office, true), (:service, true)])
+  check_every_caller(people, promised, steps)
 }
 
 // ## Examples
@@ -108,16 +114,16 @@ test "the same holds in a firm that's large enough for three answers to narrow t
 // Two work in each office and two are on each grade, but no two have both in common.
 fn four_people() -> List<Person> {
   [(Office.leeds, 1), (Office.leeds, 2), (Office.york, 1), (Office.york, 2)].map(
-    ((office, grade)) => Person { office, grade, years: 0 }
+    ((office, grade)) => person(office, grade, years: 0)
   )
 }
 
 test "an answer is widened for what was released before it, but not for what was declined" {
-  expect call(four_people(), 0, 2, [(:office, true), (:grade, true)])
+  expect call(four_people(), 0, 2, asked_today([(:office, true), (:grade, true)]))
     == [`office "UK/North/Leeds"`, "grade 1 to 2"]
-  expect call(four_people(), 0, 2, [(:grade, true), (:office, true)])
+  expect call(four_people(), 0, 2, asked_today([(:grade, true), (:office, true)]))
     == ["grade 1", `office "UK/North"`]
-  expect call(four_people(), 0, 2, [(:office, false), (:grade, true)]) == ["grade 1"]
+  expect call(four_people(), 0, 2, asked_today([(:office, false), (:grade, true)])) == ["grade 1"]
 }
 
 test "only the preview that's on offer can be approved, and only once" {

@@ -71,9 +71,17 @@ test "a name that only begins like a region isn't in it" {
   expect answers("office", 2, offices) == [`"North East"`, `"North"`, `"North"`, `"North0"`]
 }
 
+test "one name can't pass for two" {
+  offices = [("Bath", 1), (`Bath" or "Kew`, 2), ("Bath or Kew", 2), ("Kew", 1)]
+  expect answers("office", 2, offices)
+    == [`"Bath" or "Kew"`, `"Bath\" or \"Kew"`, `"Bath or Kew"`, `"Bath" or "Kew"`]
+}
+
 test "numbers are widened to ranges" {
   expect answers("grade:number", 3, [("1", 1), ("2", 3), ("3", 3), ("5", 2), ("9", 1)])
     == ["1 to 2", "1 to 2", "3", "5 to 9", "5 to 9"]
+  expect answers("grade:number", 2, [("-10", 1), ("-2", 1), ("-1", 1), ("1", 1)])
+    == ["-10 to -2", "-10 to -2", "-1 to 1", "-1 to 1"]
   expect answers("pay:number", 2, [("{Int.min_value()}", 2), ("{Int.max_value()}", 2)])
     == ["{Int.min_value()}", "{Int.max_value()}"]
 }
