@@ -301,6 +301,24 @@ test "an approval that races a hang-up never lands in the adviser's next call" w
   })
 }
 
+test "facts that are approved at once each reach their own adviser, once" with scenarios {
+  with_relay(() => {
+    calls = [("ann", "pat", "office"), ("eve", "quin", "office"), ("hal", "ros", "grade")]
+    for (id, adviser, topic) in calls {
+      connect(id, adviser)
+      _ = ask(adviser, id, topic)
+    }
+
+    replies = simulate(only: [], () => {
+      tasks.map(calls, ((id, _, topic)) => send(id, "APPROVE {topic}\nAPPROVE {topic}"))
+    })
+
+    expect replies.all(reply => reply == "OK\nERROR not-asked\n")
+    expect advisers.map(name => receive(name))
+      == ["FACT office \"North\"\n", "FACT office \"South/Bath\"\n", "FACT grade 4 to 7\n"]
+  })
+}
+
 // ## Anonymity
 
 // Holds a whole call, and returns every byte of it that reached the adviser.

@@ -28,7 +28,7 @@ data Line {
   role: Role,
   partner: LineId? = none,
   inbox: List<Event> = [],
-  // These two are for a caller's line, which only ever carries one call.
+  // The rest is for a caller's line, and lasts as long as her call.
   has_question: Bool = false,
   answered: List<TopicId> = [],
 }
@@ -130,7 +130,8 @@ fn Board.end_call(edit self, edit tx: Tx, id: LineId) {
 fn Board.disconnect(edit self, edit tx: Tx, id: LineId) {
   @waiting_callers.remove(id)
   @waiting_advisers.remove(id)
-  @lines.at_to_edit(id).partner = none
+  edit line = @lines.at_to_edit(id)
+  line = Line { role: line.role, inbox: line.inbox }
   @tell(edit tx, id, :ended)
 }
 

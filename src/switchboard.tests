@@ -1,83 +1,171 @@
+import random
+import time
+
 // Clients 0 to 2 are callers, and 3 and 4 are advisers.
 type Client = Int where 0 <= it <= 4
-type Step = wait_for_call(Client) | say(Client) | hang_up(Client) | reconnect(Client)
+type Caller = Int where 0 <= it <= 2
+type Adviser = Int where 3 <= it <= 4
+type Subject = Int where 0 <= it <= 2
+
+type Step =
+  | wait_for_call(Client)
+  | say(Client)
+  | flood(Client)
+  | ask(Adviser, Subject)
+  | approve(Caller)
+  | decline(Caller)
+  | hang_up(Client)
+  | reconnect(Client)
+  | read(Client)
 
 fn role_of(client: Client) -> Role {
   if client < 3 { :caller } else { :adviser("{client}") }
 }
 
-// A plain version of the switchboard, with one queue for everybody.
-data Model {
-  queue: List<Client> = [],
-  calls: List<(Client, Client)> = [],
-  heard: List<List<Event>> = [[], [], [], [], []],
+// No two callers have the same fact, so one that reaches the wrong adviser is noticed.
+fn fact_of(caller: Int, about: TopicId) -> Approved {
+  rows = List.filled_by(6, id => "{id},{id % 3},{id % 3},{id % 3}\n").join("")
+  list = staff.parse("id,a,b,c\n{rows}") catch _ { panic("that's a staff list") }
+  var hers = cover.Cover.new(Frozen.of(list), "{caller}", 2) else panic("she's listed")
+  _ = hers.offer(about, time.date(Moment.epoch()))
+  hers.approve(about) else panic("it's on offer")
 }
 
-fn Model.partner(self, client: Client) -> Client? {
-  for (a, b) in @calls {
-    if a == client { return b }
-    if b == client { return a }
-  }
+// ## A plain version of the switchboard, with one queue for everybody
 
-  none
+data Call { caller: Int, adviser: Int, question: TopicId? = none, answered: List<TopicId> = [] }
+
+data Model {
+  queue: List<Client> = [],
+  calls: List<Call> = [],
+  unread: List<List<Event>> = [[], [], [], [], []],
+}
+
+fn Call.has(self, client: Client) -> Bool { client == @caller or client == @adviser }
+
+fn Model.find_call(self, client: Client) -> Int {
+  @calls.find_where(call => call.has(client)) else fail Refusal.no_call
 }
 
 fn Model.wait_for_call(edit self, client: Client) {
-  if @queue.has(client) or @partner(client) is not none { return }
+  if @queue.has(client) or @calls.any(call => call.has(client)) { fail Refusal.busy }
   at = @queue.find_where(other => (other < 3) != (client < 3)) else {
     @queue.push(client)
-    return @heard[client].push(:waiting)
+    return @unread[client].push(:waiting)
   }
 
   other = @queue.remove(at)
-  @calls.push((client, other))
-  for each in [client, other] { @heard[each].push(:connected("{max(client, other)}")) }
+  @calls.push(Call { caller: min(client, other), adviser: max(client, other) })
+  for each in [client, other] { @unread[each].push(:connected("{max(client, other)}")) }
+}
+
+fn Model.say(edit self, client: Client) {
+  call = @calls[@find_call(client)]
+  listener = if client == call.caller { call.adviser } else { call.caller }
+  if @unread[listener].size >= 64 { fail Refusal.backlog }
+  @unread[listener].push(:said("{client}"))
+}
+
+fn Model.ask(edit self, adviser: Client, about: TopicId) {
+  at = @find_call(adviser)
+  edit call = @calls[at]
+  if call.question is not none { fail Refusal.question_open }
+  if call.answered.has(about) { fail Refusal.already_answered }
+  call.question = about
+  @unread[call.caller].push(:asked(about))
+}
+
+fn Model.answer(edit self, caller: Client, about: TopicId, is_approved: Bool) {
+  at = @find_call(caller)
+  edit call = @calls[at]
+  call.question = none
+  if is_approved { call.answered.push(about) }
+  @unread[call.adviser].push(
+    if is_approved { :released(fact_of(caller, about)) } else { :declined(about) }
+  )
+}
+
+// Her cover only lets a caller answer the open question, though her call may just have ended.
+fn Model.answerable(self, caller: Client) -> TopicId? {
+  call = @calls.first_where(each => each.has(caller)) else return 0
+  call.question
 }
 
 fn Model.hang_up(edit self, client: Client) {
-  if @queue.has(client) { @heard[client].push(:ended) }
-  if @partner(client) is some(other) {
-    for each in [client, other] { @heard[each].push(:ended) }
+  if @queue.find(client) is some(at) {
+    @queue.remove(at)
+    return @unread[client].push(:ended)
   }
 
-  @queue.retain(each => each != client)
-  @calls.retain(((a, b)) => a != client and b != client)
+  call = @calls.remove(@find_call(client))
+  for each in [call.caller, call.adviser] { @unread[each].push(:ended) }
 }
 
-test "everyone hears just what a plain model says" (steps: List<Step>) {
+// ## The two, side by side
+
+fn refusal_of(action: fn() fails Refusal) -> Refusal? {
+  action() catch refusal { return refusal }
+  none
+}
+
+fn check_against_model(steps: [Step]) {
   var board = Board {}, tx = Tx.for_test(), model = Model {}
   var ids = [0, 1, 2, 3, 4].map(client => board.open(role_of(client)))
-
-  // A refusal is ignored, since the events show whether a step took effect.
   for step in steps {
     match step {
-      :wait_for_call(client) => {
-        board.wait_for_call(edit tx, ids[client]) catch _ {}
-        model.wait_for_call(client)
+      :wait_for_call(client) => expect refusal_of(() => board.wait_for_call(edit tx, ids[client]))
+        == refusal_of(() => model.wait_for_call(client))
+      :say(client) | :flood(client) => for _ in 0..(if step is :flood(_) { 40 } else { 1 }) {
+        expect refusal_of(() => board.say(edit tx, ids[client], "{client}"))
+          == refusal_of(() => model.say(client))
       }
-      :say(client) => {
-        board.say(edit tx, ids[client], "{client}") catch _ {}
-        if model.partner(client) is some(other) { model.heard[other].push(:said("{client}")) }
+      :ask(adviser, about) => expect refusal_of(() => board.ask(edit tx, ids[adviser], about))
+        == refusal_of(() => model.ask(adviser, about))
+      :approve(caller) => if model.answerable(caller) is some(about) {
+        expect refusal_of(() => board.release(edit tx, ids[caller], fact_of(caller, about)))
+          == refusal_of(() => model.answer(caller, about, is_approved: true))
       }
-      :hang_up(client) => {
-        board.hang_up(edit tx, ids[client]) catch _ {}
-        model.hang_up(client)
+      :decline(caller) => if model.answerable(caller) is some(about) {
+        expect refusal_of(() => board.close_question(edit tx, ids[caller], :declined(about)))
+          == refusal_of(() => model.answer(caller, about, is_approved: false))
       }
+      :hang_up(client) => expect refusal_of(() => board.hang_up(edit tx, ids[client]))
+        == refusal_of(() => model.hang_up(client))
       :reconnect(client) => {
         board.close(edit tx, ids[client])
         ids[client] = board.open(role_of(client))
-        model.hang_up(client)
-        model.heard[client].clear()
+        model.hang_up(client) catch :no_call {}
+        model.unread[client].clear()
       }
+      :read(client) =>
+        expect board.take_events(ids[client]) == replace(edit model.unread[client], [])
     }
 
-    for client, id in ids {
-      expect board.take_events(id) == replace(edit model.heard[client], [])
-    }
+    for client, id in ids { expect board.lines.at(id).inbox == model.unread[client] }
   }
 
   // Nothing of a call is kept once its connections have gone.
   for id in ids { board.close(edit tx, id) }
   expect board.lines.is_empty()
   expect board.waiting_callers.is_empty() and board.waiting_advisers.is_empty()
+}
+
+test "everyone hears, and is refused, just what a plain model says" (steps: List<Step>) {
+  check_against_model(steps)
+}
+
+// Generated lists are mostly too short for a call to reach its second question.
+test "the same holds over a long day, when calls seldom end" (seed: u64) {
+  var rng = random.new(seed)
+  check_against_model(List.filled_by(300, _ => match rng.below(20) {
+    0..=2 => Step.wait_for_call(rng.below(5))
+    3..=4 => :say(rng.below(5))
+    5..=6 => :flood(rng.below(5))
+    7..=10 => :ask(3 + rng.below(2), rng.below(3))
+    11..=12 => :approve(rng.below(3))
+    13..=14 => :decline(rng.below(3))
+    15 => :hang_up(rng.below(5))
+    16 => :reconnect(rng.below(5))
+    else => :read(rng.below(5))
+  }))
 }
