@@ -1,9 +1,11 @@
 // These tests run the real main on a simulated network and clock.
+import random
 import tasks
 import time
 import server/scenarios {
   checkpoint, close, move_clock, run_command, send_sigterm, wait, write_bytes, write_file,
 }
+import ./plain_model { Person }
 
 const staff_list = """
   id,office,grade:number,service:since
@@ -27,15 +29,21 @@ fn token(name: Str) -> Text { "secret-token-of-{name}" }
 fn token_file(names: [Text]) -> Text { names.map(name => "{name} 0 {token(name)}\n").join("") }
 
 // Starts the relay with a promise of three, and runs `scenario` against it.
-fn with_relay(scenario: fn()) {
+fn with_relay(scenario: fn()) { with_staff(staff_list, employees, scenario) }
+
+fn with_firm(people: [Person], scenario: fn()) {
+  with_staff(plain_model.staff_file(people), List.filled_by(people.size, id => "{id}"), scenario)
+}
+
+fn with_staff(list: Str, ids: [Text], scenario: fn()) {
   arguments = "PLAINTEXT=1 --listen 127.0.0.1:8090 --promise 3 {files}"
-  caller_tokens = token_file(employees)
+  caller_tokens = token_file(ids)
   adviser_tokens = token_file(advisers)
   scenarios.run(
     main,
     settings: arguments.words().list(),
     files: [
-      ("staff.csv", staff_list.bytes),
+      ("staff.csv", list.bytes),
       ("callers", caller_tokens.bytes),
       ("advisers", adviser_tokens.bytes),
     ],
@@ -356,5 +364,121 @@ test "a caller's earlier and concurrent calls leave no trace in her next" with s
     expect send("ann-again", "CALL {token("ann")}") == "{welcome}WAITING\n"
     expect advise("quin") == "OK\nCONNECTED\n"
     expect ask("quin", "ann-again", "grade") == "CONNECTED quin\nPREVIEW 4 grade 3\n"
+  })
+}
+
+// ## The same call, made by each employee in turn
+
+type Subject = office | grade | service | id
+
+type Move = question(Subject, is_approved: Bool) | from_adviser(Utterance) | from_caller(Utterance)
+
+type Utterance = say | ask(Subject) | approve(Subject) | decline(Subject) | next | nonsense
+type Ending = caller_hangs_up | caller_is_cut_off | adviser_hangs_up
+
+table line_of(utterance: Utterance) -> Text {
+  :say              => "SAY Hello."
+  :ask(subject)     => "ASK {subject.name}"
+  :approve(subject) => "APPROVE {subject.name}"
+  :decline(subject) => "DECLINE {subject.name}"
+  :next             => "NEXT"
+  :nonsense         => "WHO"
+}
+
+// For each line of a call, what the caller sent, if it was hers, and what each side then received.
+data Transcript { sent: List<Text> = [], caller: List<Text> = [], adviser: List<Text> = [] }
+
+fn Transcript.send(edit self, id: Str, sender: Str, line: Str) {
+  reply = send(sender, line)
+  @sent.push(if sender == id { line } else { "" })
+  @caller.push(if sender == id { reply } else { receive(id) })
+  @adviser.push(if sender == id { receive("pat") } else { reply })
+}
+
+fn Transcript.facts(self) -> List<Text> {
+  @adviser.join("").lines().filter_map(line => copy try line.strip_prefix("FACT "))
+}
+
+fn hold_call(id: Str, moves: [Move], ending: Ending) -> Transcript {
+  var transcript = Transcript {}
+  transcript.send(id, id, "CALL {token(id)}")
+  transcript.send(id, "pat", "NEXT")
+  for move in moves {
+    match move {
+      :question(subject, is_approved) => {
+        transcript.send(id, "pat", line_of(:ask(subject)))
+        transcript.send(
+          id,
+          id,
+          line_of(if is_approved { :approve(subject) } else { :decline(subject) }),
+        )
+      }
+      :from_adviser(utterance) => transcript.send(id, "pat", line_of(utterance))
+      :from_caller(utterance) => transcript.send(id, id, line_of(utterance))
+    }
+  }
+
+  match ending {
+    :caller_hangs_up => transcript.send(id, id, "HANGUP")
+    :adviser_hangs_up => transcript.send(id, "pat", "HANGUP")
+    :caller_is_cut_off => {}
+  }
+
+  close(id)
+  transcript.adviser.push(receive("pat"))
+  transcript
+}
+
+// Each preview is true of the token's owner, and counts her crowd. The adviser is sent its words
+// once, when she approves it.
+fn check_previews(people: [Person], id: Int, transcript: Transcript) {
+  var released = List<Text>(), offered: Text? = none
+  for at, heard in transcript.caller {
+    if heard.strip_prefix("PREVIEW ") is some(preview) {
+      (crowd, some(words)) = preview.trim_suffix("\n").cut(' ') else panic("it has no words")
+      expect plain_model.is_true_of(people[id], words)
+      expect crowd.to_int() == plain_model.count_fitting(people, released + [words])
+      offered = words
+    }
+
+    topic = offered?.cut(' ').0 else "nothing"
+    if transcript.sent[at] == "APPROVE {topic}" {
+      words = offered.take() else panic("it's on offer")
+      expect heard == "OK\n" and transcript.adviser[at] == "FACT {words}\n"
+      released.push(words)
+    } else if transcript.sent[at] == "DECLINE {topic}" {
+      expect heard == "OK\n" and transcript.adviser[at] == "DECLINED {topic}\n"
+      offered = none
+    }
+  }
+
+  expect transcript.facts() == released
+}
+
+type Moves = List<Move> where it.size <= 12
+
+test "an adviser gets the same bytes from everyone who fits the approved facts" (
+  seed: u64,
+  moves: Moves,
+  ending: Ending,
+) with scenarios {
+  var rng = random.new(seed)
+  people = plain_model.awkward_firm(edit rng, 6 + rng.below(8))
+  with_firm(people, () => {
+    _ = send("pat", "ADVISE {token("pat")}")
+    since = checkpoint()
+    transcripts = List.filled_by(people.size, id => hold_call("{id}", moves, ending))
+    for id, hers in transcripts {
+      check_previews(people, id, hers)
+      facts = hers.facts()
+      expect plain_model.count_fitting(people, facts) >= 3
+      for other, theirs in transcripts {
+        if facts.all(words => plain_model.is_true_of(people[other], words)) {
+          expect theirs.adviser == hers.adviser
+        }
+      }
+    }
+
+    expect since.log_lines().is_empty() and since.output() == ""
   })
 }
