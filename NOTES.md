@@ -23,6 +23,7 @@
 - Earlier questions get the narrower answers, so an adviser should ask first for what matters most.
 - An adviser isn't shown a declined answer or a crowd's size. She may ask a declined question again, but not an answered one.
 - Years are whole years, on the day of the question in UTC. One from 29 February is complete on 1 March, and someone who hasn't started has 0.
-- Callers and advisers are each served in the order that they began to wait. Once signed in, nobody is dropped for being silent.
+- Callers and advisers are each served in the order that they began to wait. Once signed in, nobody is dropped for being silent. An adviser who reads nothing for a minute while her connection is full is dropped, but a caller isn't.
 - The other person sees the same `ENDED` for a hang-up as for a lost connection, and a call can't be resumed.
 - `SAY` is refused with `backlog` while 64 messages are waiting to be sent to the other person, and with `bad-text` if it has a tab, another control character or a mark that changes the direction of text.
+- While a question is open, it and the adviser's messages count as waiting until the caller speaks or answers, even if she has read them. Otherwise `backlog` would measure her preview.

@@ -482,3 +482,61 @@ test "an adviser gets the same bytes from everyone who fits the approved facts" 
     expect since.log_lines().is_empty() and since.output() == ""
   })
 }
+
+// ## A caller who isn't reading
+
+// Three people work in an office with a short name, and three in one with a long name.
+fn two_offices() -> List<Person> {
+  start = plain_model.date("2019-03-01")
+  List.filled_by(6, id => Person {
+    office: if id < 3 { "A" } else { "B".repeat(9000) },
+    grade: 1,
+    start,
+  })
+}
+
+// Pat asks a question, sends long lines to a caller who reads nothing, waits, and hangs up. Returns
+// what she receives.
+fn flood_after_question(id: Str, line_count: Int) -> Text {
+  _ = call(id)
+  var record = send("pat", "NEXT\nASK office")
+  for _ in 0..line_count { record.add(send("pat", "SAY {"x".repeat(4000)}")) }
+  wait(5m)
+  record + send("pat", "HANGUP")
+}
+
+// With 15 lines, only the longer preview fills the caller's socket. With 100, both do.
+test "an adviser can't measure a preview by filling the caller's connection" with scenarios {
+  line_count = each(15, 100)
+  accepted = min(line_count, 63)
+  replies = "OK\n".repeat(accepted) + "ERROR backlog\n".repeat(line_count - accepted)
+  with_firm(two_offices(), () => {
+    _ = send("pat", "ADVISE {token("pat")}")
+    for id in ["0", "3"] {
+      expect flood_after_question(id, line_count) == "OK\nCONNECTED\nOK\n{replies}OK\nENDED\n"
+    }
+  })
+}
+
+test "with a question open, a backlog ends when the caller speaks or answers" with scenarios {
+  with_relay(() => {
+    connect("ann", "pat")
+    _ = ask("pat", "ann", "office")
+    for _ in 0..63 { expect send("pat", "SAY Well?") == "OK\n" }
+    expect receive("ann") == "SAID Well?\n".repeat(63)
+    expect send("pat", "SAY Well?") == "ERROR backlog\n"
+
+    expect send("ann", each("SAY Wait.", "DECLINE office", "APPROVE office")) == "OK\n"
+    _ = receive("pat")
+    expect send("pat", "SAY Thank you.") == "OK\n"
+  })
+}
+
+test "an adviser who stops reading is dropped, and her caller is told" with scenarios {
+  with_relay(() => {
+    connect("ann", "pat")
+    for _ in 0..20 { expect send("ann", "SAY {"x".repeat(4000)}") == "OK\n" }
+    wait(2m)
+    expect receive("ann") == "ENDED\n"
+  })
+}

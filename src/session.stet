@@ -9,6 +9,9 @@ import ./switchboard { Handset }
 
 // A caller's connection carries one call, so nothing can pass from it to her next.
 pub fn serve_caller(edit connection: Connection, take caller: Cover, list: Staff) {
+  // If she were dropped once her socket had filled, an adviser could fill it to measure a preview.
+  connection.write_timeout = forever
+
   handset = Handset.for_caller()
   handset.wait_for_call() catch _ { panic("a new line isn't busy") }
   loop {

@@ -31,6 +31,20 @@ data Line {
   // The rest is for a caller's line, and lasts as long as her call.
   has_question: Bool = false,
   answered: List<TopicId> = [],
+  taken_unacknowledged: Int = 0,  // events taken with a question open, since she last spoke
+}
+
+// Once a caller is asked, how soon her events are taken depends on how long her preview is, and on
+// how long it takes to work out. The adviser mustn't be able to measure that by being refused, so
+// taking them doesn't shorten the backlog until the caller speaks or answers.
+fn Line.backlog(self) -> Int { @inbox.size + @taken_unacknowledged }
+
+fn Line.take_events(edit self) -> List<Event> {
+  claim result == old @inbox and @inbox.is_empty() and @has_question == old @has_question
+  claim if @has_question { @backlog() == (old self).backlog() }
+
+  if @has_question { @taken_unacknowledged += @inbox.size }
+  replace(edit @inbox, [])
 }
 
 pub type Board {
@@ -92,7 +106,8 @@ fn Board.connect(edit self, edit tx: Tx, caller: LineId, adviser: LineId) {
 
 fn Board.say(edit self, edit tx: Tx, id: LineId, text: Str) {
   partner = @partner_of(id)
-  if @lines.at(partner).inbox.size >= max_unread_events { fail Refusal.backlog }
+  if @lines.at(partner).backlog() >= max_unread_events { fail Refusal.backlog }
+  @lines.at_to_edit(id).taken_unacknowledged = 0
   @tell(edit tx, partner, :said(text))
 }
 
@@ -113,7 +128,9 @@ fn Board.release(edit self, edit tx: Tx, caller: LineId, approved: Approved) {
 
 fn Board.close_question(edit self, edit tx: Tx, caller: LineId, take outcome: Event) {
   @tell(edit tx, @partner_of(caller), outcome)
-  @lines.at_to_edit(caller).has_question = false
+  edit line = @lines.at_to_edit(caller)
+  line.has_question = false
+  line.taken_unacknowledged = 0
 }
 
 // Ends this line's call, or its wait for one.
@@ -135,9 +152,7 @@ fn Board.disconnect(edit self, edit tx: Tx, id: LineId) {
   @tell(edit tx, id, :ended)
 }
 
-fn Board.take_events(edit self, id: LineId) -> List<Event> {
-  replace(edit @lines.at_to_edit(id).inbox, [])
-}
+fn Board.take_events(edit self, id: LineId) -> List<Event> { @lines.at_to_edit(id).take_events() }
 
 // ## A connection's hold on its line
 

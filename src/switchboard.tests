@@ -33,7 +33,13 @@ fn fact_of(caller: Int, about: TopicId) -> Approved {
 
 // ## A plain version of the switchboard, with one queue for everybody
 
-data Call { caller: Int, adviser: Int, question: TopicId? = none, answered: List<TopicId> = [] }
+data Call {
+  caller: Int,
+  adviser: Int,
+  question: TopicId? = none,
+  answered: List<TopicId> = [],
+  callers_backlog: Int = 0,  // this is only used while a question is open
+}
 
 data Model {
   queue: List<Client> = [],
@@ -60,10 +66,14 @@ fn Model.wait_for_call(edit self, client: Client) {
 }
 
 fn Model.say(edit self, client: Client) {
-  call = @calls[@find_call(client)]
+  at = @find_call(client)
+  edit call = @calls[at]
   listener = if client == call.caller { call.adviser } else { call.caller }
-  if @unread[listener].size >= 64 { fail Refusal.backlog }
+  is_counted = listener == call.caller and call.question is not none
+  backlog = if is_counted { call.callers_backlog } else { @unread[listener].size }
+  if backlog >= 64 { fail Refusal.backlog }
   @unread[listener].push(:said("{client}"))
+  call.callers_backlog = if is_counted { backlog + 1 } else { @unread[call.caller].size }
 }
 
 fn Model.ask(edit self, adviser: Client, about: TopicId) {
@@ -73,6 +83,7 @@ fn Model.ask(edit self, adviser: Client, about: TopicId) {
   if call.answered.has(about) { fail Refusal.already_answered }
   call.question = about
   @unread[call.caller].push(:asked(about))
+  call.callers_backlog = @unread[call.caller].size
 }
 
 fn Model.answer(edit self, caller: Client, about: TopicId, is_approved: Bool) {
