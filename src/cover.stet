@@ -48,6 +48,7 @@ pub unique type Cover {
 
 // Returns none if there's no such employee, or too few employees to keep the promise.
 pub fn Cover.new(take list: Frozen<Staff>, id: Str, promised: Promise) -> Cover? {
+  claim (result is not none) == (list.employee(id) is not none and list.size() >= promised)
   claim if result is some(made) {
     made.caller == list.employee(id)
       and made.promised == promised

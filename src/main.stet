@@ -14,6 +14,14 @@ claim never uses Cover.offer except [session.send_preview]
 claim never uses Cover.approve except [session.obey_caller]
 claim never uses Handset.release except [session.obey_caller]
 
+// Nor around those in talk.stet, by which a cover is made for whoever signed in.
+claim never uses Cover.new except [talk.handle_connection]
+
+// Every connection gets the promise that the operator chose.
+claim before talk.handle_connection(_, relay) {
+  any cli.read<Options>(_, _, _, _, _) returned options { relay.promised == options.promise }
+}
+
 data Options is cli.Cli {
   listen: net.Address,       // where callers and advisers connect
   staff: cli.File,           // the staff list, as CSV

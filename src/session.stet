@@ -9,6 +9,9 @@ import ./switchboard { Handset }
 
 // A caller's connection carries one call, so nothing can pass from it to her next.
 pub fn serve_caller(edit connection: Connection, take caller: Cover, list: Staff) {
+  claim never uses Cover.new
+  claim Handset.wait_for_call.calls.size <= 1
+
   // If she were dropped once her socket had filled, an adviser could fill it to measure a preview.
   connection.write_timeout = forever
 

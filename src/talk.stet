@@ -16,6 +16,24 @@ pub const options: listener.Options = listener.Options {
 }
 
 pub fn handle_connection(edit connection: listener.Connection, relay: Setup) {
+  // A call's cover is made for the owner of the token that was sent, with the promise she was told.
+  claim before Cover.new(list, id, promised) {
+    has_signed_in("CALL", id, relay.callers)
+      and was_promised(promised)
+      and promised == relay.promised
+      and identical(list, relay.staff)
+  }
+
+  // The call is held under that cover, and its facts are worded from the same staff list.
+  claim before session.serve_caller(_, caller, list) {
+    identical(list, relay.staff)
+      and any Cover.new(_, _, _) returned made { made is some(hers) and identical(hers, caller) }
+  }
+
+  claim before session.serve_adviser(_, name, list) {
+    has_signed_in("ADVISE", name, relay.advisers) and identical(list, relay.staff)
+  }
+
   // Without TLS, whoever runs the office network could read a caller's token.
   if relay.identity is some(identity) {
     connection.start_tls(socket => Tls.accept(socket, identity, [], none) is :secured)
@@ -67,4 +85,21 @@ pub fn send_goodbye(socket: net.Conn, reason: listener.EndReason) {
     :too_long => _ = Net.write(socket, "ERROR too-long\n")
     :idle | :stopped(_) | :closed | :aborted => {}
   }
+}
+
+// ## The terms of the claims
+
+// The client sent this word and a token, and that token is this person's.
+spec fn has_signed_in(word: Str, person: Str, tokens: config.Tokens) -> Bool {
+  any auth_throttle.verify_token_text(_, token, among) returned :valid(owner) {
+    owner == person
+      and identical(among, tokens)
+      and any listener.Connection.read_line(_, _) returned line {
+        line.utf8_lossy().words().list() is [first, second] and first == word and second == token
+      }
+  }
+}
+
+spec fn was_promised(promised: Int) -> Bool {
+  any listener.Connection.send(_, bytes) returned _ { bytes.starts_with("WELCOME {promised}\n") }
 }
