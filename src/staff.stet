@@ -15,6 +15,7 @@ pub type Staff {
   pub readonly employees: List<Employee>,
   positions: Map<Text, Size>,  // where each id's employee is in `employees`
 }
+  claim every _, position in @positions { position < @employees.size }
 
 pub fn Staff.size(self) -> Size { @employees.size }
 
@@ -43,13 +44,27 @@ pub fn parse(text: Str) -> Staff {
     rows.push(Row { line: reader.line, id: reader.row[0], texts: copy reader.row[1..] })
   }
 
-  var staff = Staff {
-    topics: read_topics(reader.names[1..], rows),
-    employees: [],
-    positions: Map(),
+  staff_of_rows(read_topics(reader.names[1..], rows), rows)
+}
+
+fn staff_of_rows(take topics: List<Topic>, rows: [Row]) -> Staff {
+  // Each row is one employee, and her id finds her. No id is counted twice.
+  claim if succeeds {
+    result.employees.size == rows.size and every at, row in rows {
+      result.employees[at] == read_employee(row, old topics)
+        and result.employee(row.id) == result.employees[at]
+        and rows[..at].all(earlier => earlier.id != row.id)
+    }
   }
 
-  for row in rows {
+  var staff = Staff { topics, employees: [], positions: Map() }
+  for done, row in rows {
+    invariant staff.topics == old topics and staff.employees.size == done
+    invariant every at in 0..done {
+      staff.positions.get(rows[at].id) == at
+        and staff.employees[at] == read_employee(rows[at], old topics)
+    }
+
     // An employee who was listed twice would count twice in a crowd.
     if staff.positions.has(row.id) { fail BadList { line: row.line, problem: "a repeated id" } }
     staff.positions[row.id] = staff.employees.size
