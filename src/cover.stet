@@ -1,5 +1,7 @@
 // A caller's cover: what she has released in this call, and what she's being asked to release.
 // It belongs to her connection alone, and ends with it.
+part privacy
+
 import cores
 import time
 import ./setup { Promise }
@@ -67,7 +69,8 @@ pub fn Cover.new(take list: Frozen<Staff>, id: Str, promised: Promise) -> Cover?
 pub fn Cover.offer(edit self, about: TopicId, day: time.Date) -> Preview? {
   claim if result is some(preview) { preview.fact.about == about and preview.fact.day == day }
   claim if result is some(preview) {
-    preview == widen(@staff, @released, @caller, about, day, @promised)
+    widen(@staff, @released, @caller, about, day, @promised) returns _
+      and preview == widen(@staff, @released, @caller, about, day, @promised)
   }
 
   claim @offered == result and @is_like(old self) and @released == old @released
@@ -106,6 +109,7 @@ pub fn Cover.approve(edit self, about: TopicId) -> Approved? {
 // Drops what's on offer. Returns false unless it's about this topic.
 pub fn Cover.decline(edit self, about: TopicId) -> Bool {
   claim @is_like(old self) and @released == old @released
+  claim result == (old @offered is some(preview) and preview.fact.about == about)
   claim if result { @offered is none } else { @offered == old @offered }
 
   if @offered?.fact.about != about { return false }

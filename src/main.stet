@@ -11,8 +11,10 @@ import ./talk
 
 // There's no way around the claims in session.stet, by which a fact is previewed and then approved.
 claim never uses Cover.offer except [session.send_preview]
-claim never uses Cover.approve except [session.obey_caller]
-claim never uses Handset.release except [session.obey_caller]
+claim never uses Cover.approve except [session.signal_for]
+claim never uses Handset.release except [session.pass_on]
+claim never uses session.signal_for except [session.obey_caller]
+claim never uses session.pass_on except [session.obey_caller]
 
 // Nor around those in talk.stet, by which a cover is made for whoever signed in.
 claim never uses Cover.new except [talk.handle_connection]

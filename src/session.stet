@@ -2,15 +2,25 @@
 // that are waiting for it, and then answers a command. Only its own task writes to its socket.
 import time
 import server/listener { Connection }
-import ./cover { Cover, Preview }
+import ./cover { Approved, Cover, Preview }
 import ./protocol { Command, Refusal }
 import ./staff { Staff, TopicId }
-import ./switchboard { Handset }
+import ./switchboard { Handset, Switchboard }
 
 // A caller's connection carries one call, so nothing can pass from it to her next.
 pub fn serve_caller(edit connection: Connection, take caller: Cover, list: Staff) {
   claim never uses Cover.new
   claim Handset.wait_for_call.calls.size <= 1
+
+  // Apart from her commands, it only opens, reads and closes her line.
+  claim never uses Switchboard except [
+    obey_caller,
+    Handset.for_caller,
+    Handset.wait_for_call,
+    Handset.take_events,
+    Handset.has_events,
+    switchboard.close,
+  ]
 
   // If she were dropped once her socket had filled, an adviser could fill it to measure a preview.
   connection.write_timeout = forever
@@ -46,6 +56,10 @@ fn send_preview(edit connection: Connection, edit caller: Cover, about: TopicId,
     }
   }
 
+  // Nothing in a preview is logged, or ends the call where the adviser would notice.
+  claim never uses Log except [Connection.send]
+  claim if fails { Cover.offer returned none or Connection.send failed _ }
+
   preview = caller.offer(about, time.date(Clock.now())) else fail listener.EndReason.aborted
   connection.send(preview_line(preview, list))
 }
@@ -61,16 +75,38 @@ fn obey_caller(command: Command, edit caller: Cover, handset: Handset) {
       and any Cover.approve(_, given) returned answer { given == about and answer == approved }
   }
 
+  // The switchboard is told the command's signal, once, and nothing else.
+  claim never uses Switchboard except [pass_on]
+  claim before pass_on(signal, _) {
+    not pass_on called
+      and any signal_for(given, _) returned made { given == command and made == signal }
+  }
+
+  claim signal_for called
+  claim after signal_for(_, _) returned _ { pass_on called }
+
+  pass_on(signal_for(command, edit caller), handset)
+}
+
+// All that a caller can tell the switchboard. privacy.stet proves that it doesn't give her away.
+pub type Signal = say(Text) | hang_up | release(Approved) | decline(TopicId)
+
+pub fn signal_for(command: Command, edit caller: Cover) -> Signal fails Refusal {
   match command {
+    :say(text) => :say(text)
+    :hang_up => :hang_up
+    :approve(about) => :release(caller.approve(about) else fail Refusal.not_asked)
+    :decline(about) => if caller.decline(about) { :decline(about) } else { fail Refusal.not_asked }
+    :next | :ask(_) => fail Refusal.bad_command
+  }
+}
+
+fn pass_on(signal: Signal, handset: Handset) {
+  match signal {
     :say(text) => handset.say(text)
     :hang_up => handset.hang_up()
-    :approve(about) => handset.release(caller.approve(about) else fail Refusal.not_asked)
-    :decline(about) => if caller.decline(about) {
-      handset.decline(about)
-    } else {
-      fail Refusal.not_asked
-    }
-    :next | :ask(_) => fail Refusal.bad_command
+    :release(approved) => handset.release(approved)
+    :decline(about) => handset.decline(about)
   }
 }
 

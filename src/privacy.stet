@@ -1,0 +1,67 @@
+// Proves that what a caller's connection tells the switchboard, and so the adviser, depends on
+// nothing about her but the facts that she approves. Nothing calls this code.
+part of cover
+
+import ./protocol { Command, Refusal }
+import ./session { Signal }
+
+// The two things that reach a caller's cover: the adviser's questions, and her own commands.
+pub type Input = question(TopicId, time.Date) | command(Command)
+
+type Outcome = passed_on(Signal) | refused(Refusal)
+
+fn outcome_of(command: Command, edit caller: Cover) -> Outcome {
+  :passed_on(session.signal_for(command, edit caller) catch refusal { return :refused(refusal) })
+}
+
+// Two employees are asked the same questions and send the same commands. Each command has the same
+// outcome for both, until one releases a fact that doesn't fit the other. So it makes no difference
+// how their previews differ, if they decline them or leave them open.
+pub fn two_calls_look_alike(
+  list: Frozen<Staff>,
+  promised: Promise,
+  her_id: Str,
+  other_id: Str,
+  inputs: [Input],
+) -> ProofOnly<Bool> fails nothing {
+  claim result
+
+  var hers = Cover.new(list, her_id, promised) else return proof_only(true)
+  var others = Cover.new(list, other_id, promised) else return proof_only(true)
+  for input in inputs {
+    invariant are_in_step(hers, others)
+
+    match input {
+      :question(about, day) => {
+        if about >= hers.staff.topics.size { continue }  // No command can name such a topic.
+        if hers.offer(about, day) is none or others.offer(about, day) is none {
+          return proof_only(true)  // The connection was canceled.
+        }
+
+        proof crowd_gets_the_same_preview(
+          hers.staff, hers.released, hers.caller, others.caller, about, day, hers.promised,
+        )
+      }
+      :command(command) => {
+        outcome = outcome_of(command, edit hers)
+        if outcome_of(command, edit others) != outcome {
+          return proof_only(
+            outcome is :passed_on(:release(approved)) and not fits(others.caller, approved.fact)
+          )
+        }
+      }
+    }
+  }
+
+  proof_only(true)
+}
+
+spec fn are_in_step(hers: Cover, others: Cover) -> Bool {
+  identical(hers.staff, others.staff)
+    and hers.promised == others.promised
+    and hers.released == others.released
+    and hers.offered?.fact.about == others.offered?.fact.about
+    and if hers.offered is some(preview) and fits(others.caller, preview.fact) {
+      others.offered == preview
+    }
+}
