@@ -14,6 +14,7 @@ pub type Fact {
   pub readonly day: time.Date,
   pub readonly values: List<Int>,
 }
+  claim @values.is_sorted()
 
 fn Fact.fits(self, employee: Employee) -> Bool { @values.has(employee.value(@about, @day)) }
 

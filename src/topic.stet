@@ -15,11 +15,19 @@ pub type Topic {
   // It's sorted, so the offices of a region have consecutive values.
   paths: List<Text> = [],
 }
+  claim @paths.is_sorted()
 
 // What the staff list says about one employee on one topic.
 pub type Cell = fixed(Int) | years_since(time.Date)
 
 pub fn Cell.value_on(self, day: time.Date) -> Int {
+  claim match self {
+    :fixed(value) => result == value
+    :years_since(start) => result >= 0
+      and (result == 0 or has_reached_anniversary(start, result, day))
+      and not has_reached_anniversary(start, result + 1, day)
+  }
+
   match self {
     :fixed(value) => value
     :years_since(start) => completed_years(start, day)
@@ -37,6 +45,12 @@ fn completed_years(start: time.Date, day: time.Date) -> Int {
 
 // Returns none if the heading is malformed. `texts` are the cells below it.
 pub fn Topic.of_column(heading: Str, texts: [Str]) -> Topic? {
+  claim if result is some(made) and made.kind is :names {
+    every text in texts {
+      any path in made.paths { path == text }
+    }
+  }
+
   (name, suffix) = heading.cut(':')
   if name.is_empty() or not name.bytes.all(byte => byte is 'a'..='z' | '0'..='9' | '-' | '_') {
     return none
@@ -58,6 +72,18 @@ pub data BadCell { problem: LogLine }
 
 // Reads one of the cells that this topic was made from.
 pub fn Topic.read_cell(self, text: Str) -> Cell fails BadCell {
+  // A cell's value stands for what was written in it.
+  claim if succeeds {
+    match @kind {
+      :number => result is :fixed(value) and text.to_int() == value
+      :years => result is :years_since(start) and time.Date.parse(text) == start
+      :names => result is :fixed(value)
+        and if (any path in @paths { path == text }) {
+          0 <= value < @paths.size and @paths[value] == text
+        }
+    }
+  }
+
   match @kind {
     :number => :fixed(text.to_int() else fail BadCell { problem: "isn't a whole number" })
     :years => :years_since(time.Date.parse(text)
@@ -78,11 +104,25 @@ fn is_path(text: Str) -> Bool {
 }
 
 // Returns where this path is among the sorted ones, or where it would go.
-fn Topic.position_of(self, path: Str) -> Int { @paths.partition_point(each => each < path) }
+fn Topic.position_of(self, path: Str) -> Int {
+  claim every value, each in @paths { (value < result) == each.less(path) }
+
+  @paths.partition_point(each => each < path)
+}
 
 // The values of all the names in a group such as "North". In sorted order, '0' comes next after
 // '/'.
 fn Topic.span_of(self, group: Str) -> Cut {
+  claim every value, path in @paths {
+    (result.low <= value <= result.high) == is_in_group(path, group)
+  }
+
+  prove every path in @paths {
+    is_in_group(path, group) == (not path.less(group + "/") and path.less(group + "0"))
+  } by {
+    group_is_a_range(path, group)
+  }
+
   Cut { low: @position_of("{group}/"), high: @position_of("{group}0") - 1 }
 }
 
@@ -144,6 +184,16 @@ fn Topic.branches(self, values: [Int]) -> List<Branch> {
 // Says that someone has one of these values, which are in increasing order.
 pub fn Topic.describe(self, values: [Int], day: time.Date) -> Text {
   require values.size > 0
+  proved require values.is_sorted()
+
+  // A range runs from the least of the values to the greatest.
+  claim if values.min() is some(least) and values.max() is some(greatest) {
+    match @kind {
+      :number => result == range_words(least, greatest)
+      :years => result == range_words(least, greatest) + " years on {day}"
+      :names => true  // `fewest_names` has their claim.
+    }
+  }
 
   low = values[0]
   high = values[values.size - 1]
@@ -157,11 +207,24 @@ pub fn Topic.describe(self, values: [Int], day: time.Date) -> Text {
 
 // Names each value, or its whole group if all of that is among the values.
 fn Topic.fewest_names(self, values: [Int]) -> List<Text> {
+  proved require values.is_sorted()
+  claim every value in values {
+    any name in result { @is_named(value, name) }
+  }
+
   var names = List<Text>(), at = 0
   while at < values.size {
+    invariant 0 <= at <= values.size
+    invariant every done in 0..at {
+      any each in names { @is_named(values[done], each) }
+    }
+
     path = @paths[values[at]]
     var name: Str = path, covered = 1
     for group in reverse groups_above(path) {
+      invariant 1 <= covered <= values.size - at
+      invariant every next in at..at + covered { @is_named(values[next], name) }
+
       span = @span_of(group)
       is_whole = span.low == values[at] and values.get(at + width(span) - 1) == span.high
       if is_whole and width(span) > covered {
@@ -175,4 +238,37 @@ fn Topic.fewest_names(self, values: [Int]) -> List<Text> {
   }
 
   names
+}
+
+// ## The terms of the claims
+
+// Compares dates as numbers such as 20270229, which needn't be a real day.
+spec fn has_reached_anniversary(start: time.Date, years: Int, day: time.Date) -> Bool {
+  (start.year + years) * 10_000 + start.month * 100 + start.day
+    <= day.year * 10_000 + day.month * 100 + day.day
+}
+
+spec fn range_words(least: Int, greatest: Int) -> [u8] {
+  if least < greatest { "{least} to {greatest}" } else { "{least}" }
+}
+
+spec fn is_in_group(path: [u8], group: [u8]) -> Bool { path.starts_with(group + "/") }
+
+// The name is this value's own, or that of a group that it's in.
+spec fn Topic.is_named(self, value: Int, name: [u8]) -> Bool {
+  0 <= value < @paths.size and (@paths[value] == name or is_in_group(@paths[value], name))
+}
+
+proof fn group_is_a_range(path: [u8], group: [u8]) {
+  claim is_in_group(path, group) == (not path.less(group + "/") and path.less(group + "0"))
+
+  shared_size = min(path.size, group.size)
+  if path[..shared_size] == group[..shared_size] {
+    less_past(path, group + "/", shared_size)
+    less_past(path, group + "0", shared_size)
+    if is_in_group(path, group) { less_past(path, group + "/", group.size + 1) }
+  } else {
+    less_before(path, group + "/", shared_size)
+    less_before(path, group + "0", shared_size)
+  }
 }

@@ -12,7 +12,7 @@ pub data Cut { low: Int, high: Int }
 // values of everyone who is still on the same side as `own`.
 pub fn find_group(take values: List<Int>, own: Int, cuts: [Cut], promised: Int) -> List<Int> {
   proved require values.is_sorted()
-  claim result == group_of(old values, own, cuts, promised)
+  claim result.is_sorted() and result == group_of(old values, own, cuts, promised)
 
   for cut in cuts { try_cut(edit values, own, cut, promised) }
 
