@@ -214,7 +214,6 @@ fn Topic.fewest_names(self, values: [Int]) -> List<Text> {
 
   var names = List<Text>(), at = 0
   while at < values.size {
-    invariant 0 <= at <= values.size
     invariant every done in 0..at {
       any each in names { @is_named(values[done], each) }
     }
@@ -259,16 +258,14 @@ spec fn Topic.is_named(self, value: Int, name: [u8]) -> Bool {
   0 <= value < @paths.size and (@paths[value] == name or is_in_group(@paths[value], name))
 }
 
+// The names that begin with "North/" are just those that sort from there up to "North0".
 proof fn group_is_a_range(path: [u8], group: [u8]) {
   claim is_in_group(path, group) == (not path.less(group + "/") and path.less(group + "0"))
 
   shared_size = min(path.size, group.size)
   if path[..shared_size] == group[..shared_size] {
-    less_past(path, group + "/", shared_size)
     less_past(path, group + "0", shared_size)
-    if is_in_group(path, group) { less_past(path, group + "/", group.size + 1) }
   } else {
-    less_before(path, group + "/", shared_size)
     less_before(path, group + "0", shared_size)
   }
 }
