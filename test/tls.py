@@ -1,5 +1,5 @@
 #!/usr/bin/env python3
-"""Holds a call over TLS with the built relay, and checks that its log doesn't mention the caller."""
+"""Holds calls over TLS with the built relay, and checks that the log and the wire don't mark her."""
 import os
 import pathlib
 import socket
@@ -43,6 +43,49 @@ def exchange(client, line, *replies):
         assert heard == reply + "\n", (heard, reply)
 
 
+def overhear(context, name, session=None):
+    """Makes a short call. Returns its TLS session, and each run of 24 bytes that crossed the wire."""
+    incoming, outgoing = ssl.MemoryBIO(), ssl.MemoryBIO()
+    client = context.wrap_bio(incoming, outgoing, server_hostname="localhost", session=session)
+    wire = bytearray()
+
+    def carry(step):
+        while True:
+            try:
+                return step()
+            except ssl.SSLWantReadError:
+                sent = outgoing.read()
+                peer.sendall(sent)
+                received = peer.recv(65536)
+                assert received, "the relay hung up"
+                incoming.write(received)
+                wire.extend(sent + received)
+
+    with connect() as peer:
+        carry(client.do_handshake)
+        client.write(f"CALL secret-token-of-{name}\nHANGUP\n".encode())
+        heard = b""
+        while not heard.endswith(b"ENDED\n"):
+            heard += carry(client.read)
+    return client.session, {bytes(wire[at : at + 24]) for at in range(len(wire) - 23)}
+
+
+def runs_in_both_calls(context, name):
+    """Her client offers to resume the first call's session in the second, as many do unasked."""
+    session, first = overhear(context, name)
+    return first & overhear(context, name, session)[1]
+
+
+def can_link_calls(newest_version):
+    """Whether both of one caller's calls show something that her colleague's calls don't."""
+    context = ssl.create_default_context(cafile="cert.pem")
+    context.maximum_version = newest_version
+    hers = runs_in_both_calls(context, "annika") - runs_in_both_calls(context, "beatrix")
+
+    # A few runs can match by chance, where a fixed field is next to a random byte.
+    return len(hers) >= 8
+
+
 # It never falls back to plain text unless it's told to.
 assert subprocess.run(command, capture_output=True, timeout=20).returncode == 2
 
@@ -71,6 +114,9 @@ try:
     exchange(ann, "APPROVE office", "OK")
     ann.close()
     exchange(pat, None, 'FACT office "North"', "ENDED")
+
+    for version in [ssl.TLSVersion.TLSv1_3, ssl.TLSVersion.TLSv1_2]:
+        assert not can_link_calls(version), f"two calls over {version.name} can be linked"
 
     relay.terminate()
     log = relay.stdout.read()
