@@ -1,6 +1,6 @@
 // What the operator gives the relay. It's read once, and never changes while the relay runs.
 import io
-import tls
+import tls { Tls }
 import server/config
 import ./staff { Staff }
 
@@ -29,8 +29,15 @@ pub fn load(staff_file: Path, caller_file: Path, adviser_file: Path, promised: P
   }
 
   check_everyone_can_call(list, callers)
-  identity = config.identity_from_settings("PLAINTEXT", "TLS_CERT", "TLS_KEY")
-  Setup { staff: Frozen.of(list), callers, advisers, promised, identity }
+  Setup { staff: Frozen.of(list), callers, advisers, promised, identity: load_identity() }
+}
+
+// TLS 1.2 shows the network a ticket in one call, and again when her next call resumes the session.
+fn load_identity() -> tls.Identity? {
+  identity = try config.identity_from_settings("PLAINTEXT", "TLS_CERT", "TLS_KEY")
+  :ok(narrowed) = Tls.server_versions(identity, :tls13, :tls13)
+    else fail config.invalid("TLS_CERT", "it can't be used with TLS 1.3")
+  narrowed
 }
 
 // An employee with no token can't be the caller, so she would hide nobody in a crowd.

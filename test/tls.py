@@ -115,8 +115,12 @@ try:
     ann.close()
     exchange(pat, None, 'FACT office "North"', "ENDED")
 
-    for version in [ssl.TLSVersion.TLSv1_3, ssl.TLSVersion.TLSv1_2]:
-        assert not can_link_calls(version), f"two calls over {version.name} can be linked"
+    assert not can_link_calls(ssl.TLSVersion.TLSv1_3), "two calls can be linked"
+    try:
+        is_linked = can_link_calls(ssl.TLSVersion.TLSv1_2)
+        raise AssertionError(f"TLS 1.2 was accepted (calls linked: {is_linked})")
+    except ssl.SSLError as refusal:
+        assert refusal.reason == "TLSV1_ALERT_PROTOCOL_VERSION", refusal
 
     relay.terminate()
     log = relay.stdout.read()
