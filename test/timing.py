@@ -3,6 +3,7 @@
 
 Work takes no time in a simulation, so this needs the built relay.
 """
+import collections
 import os
 import pathlib
 import random
@@ -14,14 +15,21 @@ SIZE = 100_000
 port = int(os.environ["PORT"])
 rng = random.Random(1)
 
-# Teams have five to nine people, and the larger ones are parted from the crowd first.
-teams = [[f"team {n}"] * rng.randint(5, 9) for n in range(SIZE // 5)]
-team_of = [name for team in teams for name in team][:SIZE]
+teams = [n for n in range(SIZE // 5) for _ in range(rng.randint(5, 9))]
+
+# A column of each kind and shape, as its heading and the cell of employee n.
+columns = {
+    "team": lambda n: f"team {teams[n]}",
+    "unit": lambda n: f"division {teams[n] % 9}/department {teams[n] % 1800}/team {teams[n]}",
+    "office": lambda n: "HQ" if n < SIZE * 0.9 else f"region {n % 20}/office {n % 997}",
+    "pay:number": lambda n: n,
+    "service:since": lambda n: f"{1985 + n * 41 // SIZE}-06-01",
+}
 
 
 def write_files():
-    rows = "".join(f"e{n},{team_of[n]}\n" for n in range(SIZE))
-    pathlib.Path("staff.csv").write_text("id,team\n" + rows)
+    rows = [["id", *columns]] + [[f"e{n}", *(cell(n) for cell in columns.values())] for n in range(SIZE)]
+    pathlib.Path("staff.csv").write_text("".join(",".join(map(str, row)) + "\n" for row in rows))
     pathlib.Path("callers").write_text("".join(f"e{n} 0 secret-token-of-e{n}\n" for n in range(SIZE)))
     pathlib.Path("advisers").write_text("pat 0 secret-token-of-pat\n")
 
@@ -62,16 +70,15 @@ def time_to_decline(call, topic):
     return time.perf_counter() - start
 
 
-def expect_same_time(topic, employees):
+def find_leak(calls, topic):
     """A busy machine only adds time, so this takes turns until each call's best has settled."""
-    calls = [start_call(employee) for employee in employees]
     best = [float("inf")] * len(calls)
-    for turn in range(1, 61):
+    for turn in range(1, 101):
         for at in rng.sample(range(len(calls)), len(calls)):
             best[at] = min(best[at], time_to_decline(calls[at], topic))
-        if turn >= 8 and max(best) <= 1.15 * min(best):
-            return
-    raise AssertionError(f"{topic} takes {1000 * min(best):.1f} to {1000 * max(best):.1f} ms, by who calls")
+        if turn >= 5 and max(best) <= 1.15 * min(best):
+            return None
+    return f"{topic} takes {1000 * min(best):.1f} to {1000 * max(best):.1f} ms, by who calls"
 
 
 write_files()
@@ -84,8 +91,11 @@ relay = subprocess.Popen(
 try:
     assert relay.stdout.readline().startswith(b"listening"), "the relay didn't start"
 
-    # One is in a team of nine, and one in a team of five.
-    first_teams = [next(team for team in teams if len(team) == size) for size in (9, 5)]
-    expect_same_time("team", [team_of.index(team[0]) for team in first_teams])
+    # The callers are from each end of the list, from teams of nine and five, and drawn at random.
+    team_sizes = collections.Counter(teams)
+    by_team = [next(n for n in range(SIZE) if team_sizes[teams[n]] == size) for size in (9, 5)]
+    calls = [start_call(n) for n in [0, SIZE - 1] + by_team + rng.sample(range(SIZE), 2)]
+    leaks = [leak for heading in columns if (leak := find_leak(calls, heading.split(":")[0]))]
+    assert not leaks, leaks
 finally:
     relay.kill()
