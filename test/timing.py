@@ -8,6 +8,7 @@ import os
 import pathlib
 import random
 import socket
+import statistics
 import subprocess
 import time
 
@@ -71,14 +72,17 @@ def time_to_decline(call, topic):
 
 
 def find_leak(calls, topic):
-    """A busy machine only adds time, so this takes turns until each call's best has settled."""
-    best = [float("inf")] * len(calls)
+    """The machine's speed wanders, so each time is compared with the others in the same turn."""
+    ratios = [[] for _ in calls]
     for turn in range(1, 101):
-        for at in rng.sample(range(len(calls)), len(calls)):
-            best[at] = min(best[at], time_to_decline(calls[at], topic))
-        if turn >= 5 and max(best) <= 1.15 * min(best):
+        order = rng.sample(range(len(calls)), len(calls))
+        times = {at: time_to_decline(calls[at], topic) for at in order}
+        for at in order:
+            ratios[at].append(times[at] / statistics.median(times.values()))
+        usual = [statistics.median(hers) for hers in ratios]
+        if turn >= 7 and max(usual) <= 1.15 * min(usual):
             return None
-    return f"{topic} takes {1000 * min(best):.1f} to {1000 * max(best):.1f} ms, by who calls"
+    return f"{topic} takes {max(usual) / min(usual):.2f} times as long for one caller as for another"
 
 
 write_files()
