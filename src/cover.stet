@@ -76,8 +76,7 @@ pub fn Cover.offer(edit self, about: TopicId, day: time.Date) -> Preview? {
 
   claim @offered == result and @is_like(old self) and @released == old @released
 
-  // How long this takes depends on the answer. If it held up the other connections, an adviser
-  // could time it, and learn something of an answer that's then declined.
+  // With a long staff list, this would hold up the other connections.
   @offered = cores.compute(() => @preview(about, day))
   @offered
 }
@@ -142,6 +141,7 @@ fn widen(
 
   values = crowd_values(list, released, about, day)
   cuts = list.topics[about].cuts(values)
+  proof listed_values_count(list.employees, released, caller, about, day)
   var group = widening.find_group(values, caller.value(about, day), cuts, promised)
   crowd = group.size
   group.dedup()
