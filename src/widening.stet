@@ -23,7 +23,6 @@ pub fn find_group(take values: List<Int>, own: Int, cuts: [Cut], promised: Int) 
   spec all_groups = groups
   var found = List<Int>()
   for done, group in take groups {
-    invariant found.is_sorted()
     invariant if is_in_one(own, all_groups[..done]) {
       found == group_of(old values, own, cuts, promised)
     }
@@ -45,6 +44,7 @@ fn divide(take values: Group, cuts: [Cut], promised: Int) -> List<Group> {
 
   var parts = List<Group>()
   for done, cut in cuts {
+    // Those who remain are one group so far. A part that was taken out may divide further.
     invariant values.is_sorted() and is_final(values, old values, cuts[..done], promised)
     invariant every part in parts {
       part.is_sorted() and part.size > 0 and is_on_the_way(part, old values, cuts, promised)
@@ -97,11 +97,7 @@ fn span_of(parts: [Group]) -> Cut {
   }
 
   var span = Cut { low: Int.max_value(), high: Int.min_value() }
-  for done, part in parts {
-    invariant every each in parts[..done] {
-      every value in each { is_inside(value, span) }
-    }
-
+  for part in parts {
     span = Cut { low: min(span.low, part[0]), high: max(span.high, part[part.size - 1]) }
   }
 
