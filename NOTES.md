@@ -4,7 +4,11 @@
 - **Must the promise hold against an adviser who reasons from how wide an answer is?** If Leeds has 50 people and York has 2, and only York's are widened to "North", then "North" fits 52 people but means York. We assume that it must, and that the adviser has the staff list. So an answer is sometimes wider than the caller alone would need: here, Leeds says "North" too.
 - **Who chooses the promised number?** The operator does, for all calls, and each caller is told it as she signs in.
 - **Do advisers count toward a crowd?** They do if they're on the staff list, since the spec counts employees. An adviser can rule herself out, so an operator should allow for that in the promise.
-- **May one employee hold many calls at once?** Yes, though she could fill the queue that way. A limit for each person would let whoever issued her token find out that she's on a call, by running into it.
+- **May one employee hold many calls at once?** Yes, though she could fill the queue that way, or take every connection, so that advisers get `full` too. A limit for each person would let whoever issued her token find out that she's on a call, by running into it.
+- **Must the relay enforce that a preview was read (rule 3)?** It can't today. An `APPROVE` that's sent early releases the fact if it's handled after the question, though she hasn't seen the preview. The alternative changes the protocol: `PREVIEW` would carry a random code, which `APPROVE` has to repeat.
+- **Must a message be safe to show on a bare terminal (rule 6)?** We assume that a client marks where each line begins. In `openssl s_client`, a `SAY` that's padded to the terminal's width wraps, and its second row can look like a `FACT` or a `PREVIEW`. The alternative is to supply a client.
+- **May an answer show a colleague's exact value?** It does, since it's made of values that people in the crowd really have. With a promise of 2, Ann releases "York", is shown `pay 31000 to 58250`, and so learns the pay of the only other person there. An operator should put bands in such a column. The alternative is for the relay to round a range outward.
+- **Must a declined answer stay hidden if the caller's client works against her (rule 5)?** We assume not. README.md's "What it can't hide" has the two ways that we've seen: a client that declines hundreds of times by itself, and one that sends without reading. Closing them would take a limit on asking again, and previews that are padded to one length.
 
 ## Rules that must always hold
 1. Everything that I've released in a call, taken together, fits at least the promised number of employees.
@@ -19,7 +23,6 @@
 - Nor does it start with fewer employees than the promise, a repeated id, a blank or malformed cell, a name that's also a group (`North` beside `North/York`), or a token that's both a caller's and an adviser's. It exits with 2.
 - A topic's name is made of lower-case letters, digits, `-` and `_`.
 - A question always gets a preview. If nothing narrower is safe, the answer covers the whole crowd that remains.
-- An answer is made of values that people in the crowd really have, so a preview tells the caller a little about her colleagues, though not who they are.
 - Earlier questions get the narrower answers, so an adviser should ask first for what matters most.
 - An adviser isn't shown a declined answer or a crowd's size. She may ask a declined question again, but not an answered one.
 - Years are whole years, on the day of the question in UTC. One from 29 February is complete on 1 March, and someone who hasn't started has 0.
