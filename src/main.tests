@@ -35,6 +35,12 @@ fn with_firm(people: [Person], scenario: fn()) {
   with_staff(plain_model.staff_file(people), List.filled_by(people.size, id => "{id}"), scenario)
 }
 
+const demo_staff: Str = embed "../demo/staff.csv"
+
+fn with_demo(scenario: fn()) {
+  with_staff(demo_staff, demo_staff.lines()[1..].map(row => copy row.cut(',').0), scenario)
+}
+
 fn with_staff(list: Str, ids: [Text], scenario: fn()) {
   arguments = "PLAINTEXT=1 --listen 127.0.0.1:8090 --promise 3 {files}"
   caller_tokens = token_file(ids)
@@ -324,6 +330,18 @@ test "facts that are approved at once each reach their own adviser, once" with s
     expect replies.all(reply => reply == "OK\nERROR not-asked\n")
     expect advisers.map(name => receive(name))
       == ["FACT office \"North\"\n", "FACT office \"South/Bath\"\n", "FACT grade 4 to 7\n"]
+  })
+}
+
+// ## Codes
+
+test "an approval that's sent without reading the preview releases nothing" with scenarios {
+  with_demo(() => {
+    connect("ann", "pat")
+    expect send("pat", "ASK office") == "OK\n"
+    unread = send("ann", "APPROVE office")
+    expect receive("pat") == ""
+    expect unread.lines()[1..] == ["ERROR wrong-code"]
   })
 }
 
