@@ -345,6 +345,85 @@ test "an approval that's sent without reading the preview releases nothing" with
   })
 }
 
+// A preview's code is its last word.
+fn code_in(preview: Str) -> Text { copy preview.trim().cut_last(' ').1 else panic("no preview") }
+
+// What a caller might put after the topic in an APPROVE.
+type Attempt =
+  | no_code
+  | latest_code
+  | earlier_code(u8)
+  | other_calls_code
+  | one_digit_off(u8)
+  | first_digits(u8)
+  | last_digits(u8)
+  | padded(before: Padding, after: Padding)
+
+table Padding | chars: Str {
+  empty       | ""
+  space       | " "
+  zero        | "0"
+  plus        | "+"
+}
+
+// `codes` are those that she has been shown in this call.
+fn Attempt.words(self, codes: [Text], other_calls_code: Str) -> Text {
+  code = copy codes.last() else "123456"
+  match self {
+    :no_code => ""
+    :latest_code => " {code}"
+    :earlier_code(at) => " {codes.get(Int(at) % (codes.size + 1)) else code}"
+    :other_calls_code => " {other_calls_code}"
+    :one_digit_off(place) => {
+      at = Int(place) % code.size
+      " {code[..at]}{if code[at] == '0' { 1 } else { 0 }}{code[at + 1..]}"
+    }
+    :first_digits(count) => " {code.first_bytes(count % 6)}"
+    :last_digits(count) => " {code.last_bytes(count % 6)}"
+    :padded(before, after) => " {before.chars}{code}{after.chars}"
+  }
+}
+
+type Asked = office | grade | service
+type Round { topic: Asked, attempts: List<(Asked, Attempt)> where it.size <= 6, is_declined: Bool }
+type Rounds = List<Round> where it.size <= 8
+
+test "only the code that came with the open preview releases its fact" (rounds: Rounds)
+    with scenarios {
+  with_demo(() => {
+    // Ann has a second call going on, with its own open question.
+    _ = send("ann-again", "CALL {token("ann")}")
+    _ = advise("quin")
+    _ = send("quin", "ASK office")
+    other_calls_code = code_in(receive("ann-again"))
+
+    connect("ann", "pat")
+    var codes = List<Text>(), open: Asked? = none
+    for Round { topic, attempts, is_declined } in rounds {
+      if send("pat", "ASK {topic.name}") == "OK\n" {
+        codes.push(code_in(receive("ann")))
+        open = topic
+      }
+
+      for (named, attempt) in attempts {
+        words = attempt.words(codes, other_calls_code)
+        _ = send("ann", "APPROVE {named.name}{words}")
+        if receive("pat") != "" {
+          expect open == named and words == " {codes[codes.size - 1]}"
+          open = none
+        }
+      }
+
+      if is_declined and open.take() is some(declined) {
+        expect send("ann", "DECLINE {declined.name}") == "OK\n"
+        expect receive("pat") == "DECLINED {declined.name}\n"
+      }
+    }
+
+    expect receive("quin") == ""
+  })
+}
+
 // ## Anonymity
 
 // Holds a whole call, and returns every byte of it that reached the adviser.
