@@ -5,7 +5,6 @@
 - **Who chooses the promised number?** The operator does, for all calls, and each caller is told it as she signs in.
 - **Do advisers count toward a crowd?** They do if they're on the staff list, since the spec counts employees. An adviser can rule herself out, so an operator should allow for that in the promise.
 - **May one employee hold many calls at once?** Yes, though she could fill the queue that way, or take every connection, so that advisers get `full` too. A limit for each person would let whoever issued her token find out that she's on a call, by running into it.
-- **Must the relay enforce that a preview was read (rule 3)?** It can't today. An `APPROVE` that's sent early releases the fact if it's handled after the question, though she hasn't seen the preview. The alternative changes the protocol: `PREVIEW` would carry a random code, which `APPROVE` has to repeat.
 - **Must a message be safe to show on a bare terminal (rule 6)?** We assume that a client marks where each line begins. In `openssl s_client`, a `SAY` that's padded to the terminal's width wraps, and its second row can look like a `FACT` or a `PREVIEW`. The alternative is to supply a client.
 - **May an answer show a colleague's exact value?** It does, since it's made of values that people in the crowd really have. With a promise of 2, Ann releases "York", is shown `pay 31000 to 58250`, and so learns the pay of the only other person there. An operator should put bands in such a column. The alternative is for the relay to round a range outward.
 - **Must a declined answer stay hidden if the caller's client works against her (rule 5)?** We assume not. README.md's "What it can't hide" has the two ways that we've seen: a client that declines hundreds of times by itself, and one that sends without reading. Closing them would take a limit on asking again, and previews that are padded to one length.
@@ -13,10 +12,11 @@
 ## Rules that must always hold
 1. Everything that I've released in a call, taken together, fits at least the promised number of employees.
 2. Every fact that's released about me is true.
-3. Nothing is released until I've seen it, with the size of the crowd that it leaves, and approved it.
+3. Nothing about me is released unless I send back the code that came with that very preview, which shows the fact and the size of the crowd that it leaves.
 4. An answer's width doesn't give me away: everyone in my crowd would have been offered the same one.
 5. Nothing that the relay tells an adviser or writes down says who I am, or ties one of my calls to another.
 6. What's said in my call reaches only the other person in it, and can't pass for a verified fact.
+7. My adviser learns nothing from my codes, right or wrong.
 
 ## Other rules
 - The relay doesn't start unless every employee has a token, and every caller's token is an employee's. Someone who can't call would hide nobody.
@@ -25,8 +25,9 @@
 - A question always gets a preview. If nothing narrower is safe, the answer covers the whole crowd that remains.
 - Earlier questions get the narrower answers, so an adviser should ask first for what matters most.
 - An adviser isn't shown a declined answer or a crowd's size. She may ask a declined question again, but not an answered one.
+- A code has to be repeated exactly, with any leading zeros and no extra spaces. There's no limit on wrong ones.
 - Years are whole years, on the day of the question in UTC. One from 29 February is complete on 1 March, and someone who hasn't started has 0.
 - Callers and advisers are each served in the order that they began to wait. Once signed in, nobody is dropped for being silent. An adviser who reads nothing for a minute while her connection is full is dropped, but a caller isn't.
 - The other person sees the same `ENDED` for a hang-up as for a lost connection, and a call can't be resumed.
 - `SAY` is refused with `backlog` while 64 messages are waiting to be sent to the other person, and with `bad-text` if it has a tab, another control character or a mark that changes the direction of text.
-- While a question is open, it and the adviser's messages count as waiting until the caller speaks or answers, even if she has read them. Otherwise `backlog` would measure her preview.
+- While a question is open, it and the adviser's messages count as waiting until the caller speaks or answers, even if she has read them. A refused command does neither. Otherwise `backlog` would measure her preview, or show a wrong code.

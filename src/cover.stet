@@ -2,8 +2,10 @@
 // It belongs to her connection alone, and ends with it.
 part privacy
 
+import clock
 import cores
 import time
+import ./protocol { Refusal }
 import ./setup { Promise }
 import ./staff { Employee, Staff, TopicId }
 import ./widening
@@ -27,6 +29,9 @@ pub fn Fact.words(self, list: Staff) -> Text {
 // `crowd` is the number of employees who would fit everything, once this fact was released too.
 pub type Preview { pub readonly fact: Fact, pub readonly crowd: Size }
 
+// She approves a preview by repeating its code, which she can only know by reading it.
+pub type Offer { pub readonly preview: Preview, pub readonly code: Text }
+
 // Only `Cover.approve` makes one, and the switchboard carries no other kind of fact.
 pub type Approved { pub readonly fact: Fact }
 
@@ -36,14 +41,14 @@ pub unique type Cover {
   promised: Promise,
   caller: Employee,
   released: List<Fact> = [],
-  offered: Preview? = none,
+  offered: Offer? = none,
 }
   claim @staff.employees.has(@caller)
   // All that's been released is true, and together it fits at least the promised number.
   claim fits_all(@caller, @released)
   claim crowd_size(@staff, @released) >= @promised
   // That will still be so if she approves what's on offer, whose crowd is counted exactly.
-  claim if @offered is some(preview) {
+  claim if @offered?.preview is some(preview) {
     fits(@caller, preview.fact)
       and preview.crowd >= @promised
       and preview.crowd == crowd_size(@staff, @released + [preview.fact])
@@ -67,17 +72,29 @@ pub fn Cover.new(take list: Frozen<Staff>, id: Str, promised: Promise) -> Cover?
 
 // Works out the answer on a topic, and holds it until the caller approves or declines it.
 // Returns none if the task is canceled first.
-pub fn Cover.offer(edit self, about: TopicId, day: time.Date) -> Preview? {
-  claim if result is some(preview) { preview.fact.about == about and preview.fact.day == day }
-  claim if result is some(preview) {
+pub fn Cover.offer(edit self, about: TopicId, day: time.Date) -> Offer? {
+  claim if result?.preview is some(preview) {
+    preview.fact.about == about and preview.fact.day == day
+  }
+
+  claim if result?.preview is some(preview) {
     widen(@staff, @released, @caller, about, day, @promised) returns _
       and preview == widen(@staff, @released, @caller, about, day, @promised)
+  }
+
+  // The code is six digits, drawn for this offer from all that there are.
+  claim if result is some(offer) {
+    offer.code.size == 6 and any clock.random_id(limit) returned drawn {
+      limit == 1_000_000 and offer.code == drawn.zero_pad(6)
+    }
   }
 
   claim @offered == result and @is_like(old self) and @released == old @released
 
   // With a long staff list, this would hold up the other connections.
-  @offered = cores.compute(() => @preview(about, day))
+  computed = cores.compute(() => @preview(about, day))
+  code = clock.random_id(1_000_000).zero_pad(6)
+  @offered = computed.map(preview => Offer { preview, code })
   @offered
 }
 
@@ -86,20 +103,27 @@ fn Cover.preview(self, about: TopicId, day: time.Date) -> Preview {
   widen(@staff, @released, @caller, about, day, @promised)
 }
 
-// Releases what's on offer. Returns none, and releases nothing, unless it's about this topic.
-pub fn Cover.approve(edit self, about: TopicId) -> Approved? {
+// Releases what's on offer, if it's about this topic and has this code.
+pub fn Cover.approve(edit self, about: TopicId, code: Text?) -> Approved fails Refusal {
   claim @is_like(old self)
-  claim if old @offered is some(preview) and preview.fact.about == about {
-    result is some(approved)
-      and approved.fact == preview.fact
-      and @offered is none
-      and @released == old @released + [preview.fact]
+  claim if fails { @released == old @released and @offered == old @offered }
+  claim if old @offered is some(offer) and offer.preview.fact.about == about {
+    if code == offer.code {
+      succeeds
+        and result.fact == offer.preview.fact
+        and @offered is none
+        and @released == old @released + [offer.preview.fact]
+    } else {
+      fails Refusal.wrong_code
+    }
   } else {
-    result is none and @released == old @released and @offered == old @offered
+    fails Refusal.not_asked
   }
 
-  preview = try @offered
-  if preview.fact.about != about { return none }
+  offer = @offered else fail Refusal.not_asked
+  preview = offer.preview
+  if preview.fact.about != about { fail Refusal.not_asked }
+  if code != offer.code { fail Refusal.wrong_code }
   @released.push(preview.fact)
   approved = Approved { fact: preview.fact }
   @offered = none
@@ -109,10 +133,10 @@ pub fn Cover.approve(edit self, about: TopicId) -> Approved? {
 // Drops what's on offer. Returns false unless it's about this topic.
 pub fn Cover.decline(edit self, about: TopicId) -> Bool {
   claim @is_like(old self) and @released == old @released
-  claim result == (old @offered is some(preview) and preview.fact.about == about)
+  claim result == (old @offered is some(offer) and offer.preview.fact.about == about)
   claim if result { @offered is none } else { @offered == old @offered }
 
-  if @offered?.fact.about != about { return false }
+  if @offered?.preview.fact.about != about { return false }
   @offered = none
   true
 }

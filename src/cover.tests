@@ -36,7 +36,7 @@ fn call(people: [Person], id: Int, promised: Promise, steps: [Step]) -> List<Tex
   list = staff_of(people)
   var caller = Cover.new(list, "{id}", promised) else panic("she's listed"), told = List<Text>()
   for Step { question, is_approved, day } in steps {
-    preview = caller.offer(Int(question), day) else panic("nothing cancels this")
+    Offer { preview, code } = caller.offer(Int(question), day) else panic("nothing cancels this")
     words = preview.fact.words(list)
     expect words.starts_with("{question.name} ")
     expect question is not :service or words.ends_with(" on {day}")
@@ -45,7 +45,7 @@ fn call(people: [Person], id: Int, promised: Promise, steps: [Step]) -> List<Tex
     expect preview.crowd >= promised
 
     if is_approved {
-      expect caller.approve(Int(question))?.fact.words(list) == words
+      expect caller.approve(Int(question), code).fact.words(list) == words
       told.push(words)
     } else {
       expect caller.decline(Int(question))
@@ -128,14 +128,16 @@ test "an answer is widened for what was released before it, but not for what was
 
 test "only the preview that's on offer can be approved, and only once" {
   var caller = Cover.new(staff_of(four_people()), "0", 2) else panic("she's listed")
-  expect caller.approve(0) is none
+  expect caller.approve(0, none) fails Refusal.not_asked
 
-  _ = caller.offer(0, today())
-  expect caller.approve(1) is none and not caller.decline(1)
+  declined_code = caller.offer(0, today())?.code
+  expect caller.approve(1, declined_code) fails Refusal.not_asked
+  expect not caller.decline(1)
   expect caller.decline(0)
-  expect caller.approve(0) is none
+  expect caller.approve(0, declined_code) fails Refusal.not_asked
 
-  _ = caller.offer(0, today())
-  expect caller.approve(0) is not none
-  expect caller.approve(0) is none and not caller.decline(0)
+  code = caller.offer(0, today())?.code
+  expect caller.approve(0, code).fact.about == 0
+  expect caller.approve(0, code) fails Refusal.not_asked
+  expect not caller.decline(0)
 }

@@ -225,15 +225,25 @@ test "a shutdown tells those who are waiting, and doesn't wait for them" with sc
 
 // ## Facts
 
+// What a caller is shown, up to the word "code", and the digits after it.
+data Screen { text: Text, code: Text }
+
+fn read_screen(received: Str) -> Screen {
+  (text, some(ending)) = received.cut_text(" code ") else panic("there's no code")
+  code = ending.strip_suffix("\n") else panic("the line doesn't end")
+  expect code.size == 6 and code.bytes.all(byte => byte.is_digit())
+  Screen { text, code }
+}
+
 // The adviser asks, and this returns what the caller is shown.
-fn ask(adviser: Str, id: Str, topic: Str) -> Text {
+fn ask(adviser: Str, id: Str, topic: Str) -> Screen {
   expect send(adviser, "ASK {topic}") == "OK\n"
-  receive(id)
+  read_screen(receive(id))
 }
 
 // The caller approves, and this returns what the adviser is told.
-fn approve(id: Str, adviser: Str, topic: Str) -> Text {
-  expect send(id, "APPROVE {topic}") == "OK\n"
+fn approve(id: Str, adviser: Str, topic: Str, code: Str) -> Text {
+  expect send(id, "APPROVE {topic} {code}") == "OK\n"
   receive(adviser)
 }
 
@@ -245,13 +255,15 @@ fn set_time(text: Str) {
 test "each fact is previewed with its crowd, and released when it's approved" with scenarios {
   with_relay(() => {
     connect("ann", "pat")
-    expect ask("pat", "ann", "office") == "PREVIEW 4 office \"North\"\n"
+    office = ask("pat", "ann", "office")
+    expect office.text == "PREVIEW 4 office \"North\""
     expect receive("pat") == ""
-    expect approve("ann", "pat", "office") == "FACT office \"North\"\n"
+    expect approve("ann", "pat", "office", office.code) == "FACT office \"North\"\n"
 
     // Four employees are on her grade, but only two of them are in the North.
-    expect ask("pat", "ann", "grade") == "PREVIEW 4 grade 3 to 5\n"
-    expect approve("ann", "pat", "grade") == "FACT grade 3 to 5\n"
+    grade = ask("pat", "ann", "grade")
+    expect grade.text == "PREVIEW 4 grade 3 to 5"
+    expect approve("ann", "pat", "grade", grade.code) == "FACT grade 3 to 5\n"
     expect send("pat", "ASK office") == "ERROR already-answered\n"
   })
 }
@@ -259,10 +271,11 @@ test "each fact is previewed with its crowd, and released when it's approved" wi
 test "a declined fact isn't released, and costs the caller no cover" with scenarios {
   with_relay(() => {
     connect("ann", "pat")
-    expect ask("pat", "ann", "office") == "PREVIEW 4 office \"North\"\n"
-    expect send("ann", "DECLINE office\nAPPROVE office") == "OK\nERROR not-asked\n"
+    office = ask("pat", "ann", "office")
+    expect office.text == "PREVIEW 4 office \"North\""
+    expect send("ann", "DECLINE office\nAPPROVE office {office.code}") == "OK\nERROR not-asked\n"
     expect receive("pat") == "DECLINED office\n"
-    expect ask("pat", "ann", "grade") == "PREVIEW 4 grade 3\n"
+    expect ask("pat", "ann", "grade").text == "PREVIEW 4 grade 3"
   })
 }
 
@@ -274,11 +287,13 @@ test "nothing but the caller's approval of the open question releases a fact" wi
     expect send("ann", "ASK office") == "ERROR bad-command\n"
     expect send("pat", "ASK id") == "ERROR no-such-topic\n"
 
-    _ = ask("pat", "ann", "office")
+    code = ask("pat", "ann", "office").code
     expect send("pat", "ASK grade") == "ERROR question-open\n"
-    expect send("pat", "APPROVE office") == "ERROR bad-command\n"
-    expect send("eve", "APPROVE office") == "ERROR not-asked\n"
-    expect send("ann", "APPROVE grade\nDECLINE grade") == "ERROR not-asked\nERROR not-asked\n"
+    expect send("pat", "APPROVE office {code}") == "ERROR bad-command\n"
+    expect send("eve", "APPROVE office {code}") == "ERROR not-asked\n"
+    expect send("ann", "APPROVE height {code}") == "ERROR no-such-topic\n"
+    expect send("ann", "APPROVE grade {code}\nDECLINE grade")
+      == "ERROR not-asked\nERROR not-asked\n"
 
     close("ann")
     expect receive("pat") == "ENDED\n" and receive("quin") == ""
@@ -290,23 +305,24 @@ test "years of service stay true if midnight passes before they're approved" wit
   with_relay(() => {
     set_time("2027-02-28T23:59:00Z")
     connect("ann", "pat")
-    expect ask("pat", "ann", "service") == "PREVIEW 4 service 7 years on 2027-02-28\n"
+    service = ask("pat", "ann", "service")
+    expect service.text == "PREVIEW 4 service 7 years on 2027-02-28"
     wait(2m)
-    expect approve("ann", "pat", "service") == "FACT service 7 years on 2027-02-28\n"
+    expect approve("ann", "pat", "service", service.code) == "FACT service 7 years on 2027-02-28\n"
 
     connect("bea", "quin")
-    expect ask("quin", "bea", "service") == "PREVIEW 4 service 8 years on 2027-03-01\n"
+    expect ask("quin", "bea", "service").text == "PREVIEW 4 service 8 years on 2027-03-01"
   })
 }
 
 test "an approval that races a hang-up never lands in the adviser's next call" with scenarios {
   with_relay(() => {
     connect("ann", "pat")
-    _ = ask("pat", "ann", "office")
+    code = ask("pat", "ann", "office").code
     expect call("eve") == "WAITING\n"
 
     (to_ann, to_pat) = simulate(only: [], () => {
-      tasks.all(() => send("ann", "APPROVE office"), () => send("pat", "HANGUP\nNEXT"))
+      tasks.all(() => send("ann", "APPROVE office {code}"), () => send("pat", "HANGUP\nNEXT"))
     })
 
     events = (to_pat + receive("pat")).lines().filter(line => line != "OK").join(", ")
@@ -318,13 +334,13 @@ test "an approval that races a hang-up never lands in the adviser's next call" w
 test "facts that are approved at once each reach their own adviser, once" with scenarios {
   with_relay(() => {
     calls = [("ann", "pat", "office"), ("eve", "quin", "office"), ("hal", "ros", "grade")]
-    for (id, adviser, topic) in calls {
+    approvals = calls.map(((id, adviser, topic)) => {
       connect(id, adviser)
-      _ = ask(adviser, id, topic)
-    }
+      (copy id, "APPROVE {topic} {ask(adviser, id, topic).code}")
+    })
 
     replies = simulate(only: [], () => {
-      tasks.map(calls, ((id, _, topic)) => send(id, "APPROVE {topic}\nAPPROVE {topic}"))
+      tasks.map(approvals, ((id, line)) => send(id, "{line}\n{line}"))
     })
 
     expect replies.all(reply => reply == "OK\nERROR not-asked\n")
@@ -345,8 +361,44 @@ test "an approval that's sent without reading the preview releases nothing" with
   })
 }
 
-// A preview's code is its last word.
-fn code_in(preview: Str) -> Text { copy preview.trim().cut_last(' ').1 else panic("no preview") }
+test "a caller approves a preview by repeating its code" with scenarios {
+  with_demo(() => {
+    connect("ann", "pat")
+    office = ask("pat", "ann", "office")
+    expect office.text == "PREVIEW 8 office \"North\""
+    expect approve("ann", "pat", "office", office.code) == "FACT office \"North\"\n"
+    expect ask("pat", "ann", "grade").text == "PREVIEW 5 grade 3 to 4"
+  })
+}
+
+test "a wrong code leaves the question open, with the same code" with scenarios {
+  with_demo(() => {
+    connect("ann", "pat")
+    code = ask("pat", "ann", "office").code
+    another = if code == "111111" { "222222" } else { "111111" }
+    for ending in ["", " 12345", " {another}", " {code} please"] {
+      expect send("ann", "APPROVE office{ending}") == "ERROR wrong-code\n"
+      expect receive("pat") == ""
+    }
+
+    expect send("pat", "ASK grade") == "ERROR question-open\n"
+    expect approve("ann", "pat", "office", code) == "FACT office \"North\"\n"
+  })
+}
+
+test "a question that's asked again has a new code" with scenarios {
+  with_demo(() => {
+    connect("ann", "pat")
+    first = ask("pat", "ann", "grade")
+    expect send("ann", "DECLINE grade") == "OK\n" and receive("pat") == "DECLINED grade\n"
+    expect send("ann", "APPROVE grade {first.code}") == "ERROR not-asked\n"
+
+    second = ask("pat", "ann", "grade")
+    expect first.text == "PREVIEW 5 grade 3" and second.text == first.text
+    expect send("ann", "APPROVE grade {first.code}") == "ERROR wrong-code\n"
+    expect approve("ann", "pat", "grade", second.code) == "FACT grade 3\n"
+  })
+}
 
 // What a caller might put after the topic in an APPROVE.
 type Attempt =
@@ -394,23 +446,26 @@ test "only the code that came with the open preview releases its fact" (rounds: 
     // Ann has a second call going on, with its own open question.
     _ = send("ann-again", "CALL {token("ann")}")
     _ = advise("quin")
-    _ = send("quin", "ASK office")
-    other_calls_code = code_in(receive("ann-again"))
+    other_calls_code = ask("quin", "ann-again", "office").code
 
     connect("ann", "pat")
     var codes = List<Text>(), open: Asked? = none
     for Round { topic, attempts, is_declined } in rounds {
       if send("pat", "ASK {topic.name}") == "OK\n" {
-        codes.push(code_in(receive("ann")))
+        codes.push(read_screen(receive("ann")).code)
         open = topic
       }
 
       for (named, attempt) in attempts {
         words = attempt.words(codes, other_calls_code)
-        _ = send("ann", "APPROVE {named.name}{words}")
-        if receive("pat") != "" {
-          expect open == named and words == " {codes[codes.size - 1]}"
+        reply = send("ann", "APPROVE {named.name}{words}")
+        told = receive("pat")
+        if open == named and words == " {codes[codes.size - 1]}" {
+          expect reply == "OK\n" and told.starts_with("FACT {named.name} ")
           open = none
+        } else {
+          expect told == ""
+          expect reply == if open == named { "ERROR wrong-code\n" } else { "ERROR not-asked\n" }
         }
       }
 
@@ -431,8 +486,7 @@ fn advisers_record(id: Str) -> Text {
   expect call(id) == "WAITING\n"
   var record = send("pat", "NEXT")
   for topic in ["office", "grade"] {
-    _ = ask("pat", id, topic)
-    record.add(approve(id, "pat", topic))
+    record.add(approve(id, "pat", topic, ask("pat", id, topic).code))
   }
 
   _ = send(id, "SAY Thank you.\nHANGUP")
@@ -455,12 +509,11 @@ test "an adviser can't tell a second call from a colleague's, and none is logged
 test "a caller's earlier and concurrent calls leave no trace in her next" with scenarios {
   with_relay(() => {
     connect("ann", "pat")
-    _ = ask("pat", "ann", "office")
-    _ = approve("ann", "pat", "office")
+    _ = approve("ann", "pat", "office", ask("pat", "ann", "office").code)
 
     expect send("ann-again", "CALL {token("ann")}") == "{welcome}WAITING\n"
     expect advise("quin") == "OK\nCONNECTED\n"
-    expect ask("quin", "ann-again", "grade") == "CONNECTED quin\nPREVIEW 4 grade 3\n"
+    expect ask("quin", "ann-again", "grade").text == "CONNECTED quin\nPREVIEW 4 grade 3"
   })
 }
 
@@ -470,16 +523,27 @@ type Subject = office | grade | service | id
 
 type Move = question(Subject, is_approved: Bool) | from_adviser(Utterance) | from_caller(Utterance)
 
-type Utterance = say | ask(Subject) | approve(Subject) | decline(Subject) | next | nonsense
+type Utterance =
+  | say
+  | ask(Subject)
+  | approve(Subject)
+  | guess(Subject)
+  | decline(Subject)
+  | next
+  | nonsense
+
 type Ending = caller_hangs_up | caller_is_cut_off | adviser_hangs_up
 
-table line_of(utterance: Utterance) -> Text {
-  :say              => "SAY Hello."
-  :ask(subject)     => "ASK {subject.name}"
-  :approve(subject) => "APPROVE {subject.name}"
-  :decline(subject) => "DECLINE {subject.name}"
-  :next             => "NEXT"
-  :nonsense         => "WHO"
+fn line_of(utterance: Utterance, code: Str) -> Text {
+  match utterance {
+    :say => "SAY Hello."
+    :ask(subject) => "ASK {subject.name}"
+    :approve(subject) => "APPROVE {subject.name} {code}"
+    :guess(subject) => "APPROVE {subject.name} {code}0"
+    :decline(subject) => "DECLINE {subject.name}"
+    :next => "NEXT"
+    :nonsense => "WHO"
+  }
 }
 
 // For each line of a call, what the caller sent, if it was hers, and what each side then received.
@@ -490,6 +554,12 @@ fn Transcript.send(edit self, id: Str, sender: Str, line: Str) {
   @sent.push(if sender == id { line } else { "" })
   @caller.push(if sender == id { reply } else { receive(id) })
   @adviser.push(if sender == id { receive("pat") } else { reply })
+}
+
+fn Transcript.utter(edit self, id: Str, sender: Str, utterance: Utterance) {
+  latest = @caller.last_where(heard => heard.starts_with("PREVIEW "))
+  code = latest.map(preview => read_screen(preview).code) else "123456"
+  @send(id, sender, line_of(utterance, code))
 }
 
 fn Transcript.facts(self) -> List<Text> {
@@ -503,15 +573,11 @@ fn hold_call(id: Str, moves: [Move], ending: Ending) -> Transcript {
   for move in moves {
     match move {
       :question(subject, is_approved) => {
-        transcript.send(id, "pat", line_of(:ask(subject)))
-        transcript.send(
-          id,
-          id,
-          line_of(if is_approved { :approve(subject) } else { :decline(subject) }),
-        )
+        transcript.utter(id, "pat", :ask(subject))
+        transcript.utter(id, id, if is_approved { :approve(subject) } else { :decline(subject) })
       }
-      :from_adviser(utterance) => transcript.send(id, "pat", line_of(utterance))
-      :from_caller(utterance) => transcript.send(id, id, line_of(utterance))
+      :from_adviser(utterance) => transcript.utter(id, "pat", utterance)
+      :from_caller(utterance) => transcript.utter(id, id, utterance)
     }
   }
 
@@ -529,17 +595,19 @@ fn hold_call(id: Str, moves: [Move], ending: Ending) -> Transcript {
 // Each preview is true of the token's owner, and counts her crowd. The adviser is sent its words
 // once, when she approves it.
 fn check_previews(people: [Person], id: Int, transcript: Transcript) {
-  var released = List<Text>(), offered: Text? = none
+  var released = List<Text>(), offered: Text? = none, code = ""
   for at, heard in transcript.caller {
     if heard.strip_prefix("PREVIEW ") is some(preview) {
-      (crowd, some(words)) = preview.trim_suffix("\n").cut(' ') else panic("it has no words")
+      screen = read_screen(preview)
+      (crowd, some(words)) = screen.text.cut(' ') else panic("it has no words")
       expect plain_model.is_true_of(people[id], words)
       expect crowd.to_int() == plain_model.count_fitting(people, released + [words])
       offered = words
+      code = screen.code
     }
 
     topic = offered?.cut(' ').0 else "nothing"
-    if transcript.sent[at] == "APPROVE {topic}" {
+    if transcript.sent[at] == "APPROVE {topic} {code}" {
       words = offered.take() else panic("it's on offer")
       expect heard == "OK\n" and transcript.adviser[at] == "FACT {words}\n"
       released.push(words)
@@ -618,12 +686,16 @@ test "an adviser can't measure a preview by filling the caller's connection" wit
 test "with a question open, a backlog ends when the caller speaks or answers" with scenarios {
   with_relay(() => {
     connect("ann", "pat")
-    _ = ask("pat", "ann", "office")
+    code = ask("pat", "ann", "office").code
     for _ in 0..63 { expect send("pat", "SAY Well?") == "OK\n" }
     expect receive("ann") == "SAID Well?\n".repeat(63)
     expect send("pat", "SAY Well?") == "ERROR backlog\n"
 
-    expect send("ann", each("SAY Wait.", "DECLINE office", "APPROVE office")) == "OK\n"
+    // The adviser could tell that a wrong code had been sent, if that ended it.
+    expect send("ann", "APPROVE office") == "ERROR wrong-code\n"
+    expect send("pat", "SAY Well?") == "ERROR backlog\n"
+
+    expect send("ann", each("SAY Wait.", "DECLINE office", "APPROVE office {code}")) == "OK\n"
     _ = receive("pat")
     expect send("pat", "SAY Thank you.") == "OK\n"
   })

@@ -2,7 +2,7 @@
 // nothing about her but the facts that she approves. Nothing calls this code.
 part of cover
 
-import ./protocol { Command, Refusal }
+import ./protocol { Command }
 import ./session { Signal }
 
 // The two things that reach a caller's cover: the adviser's questions, and her own commands.
@@ -14,9 +14,14 @@ fn outcome_of(command: Command, edit caller: Cover) -> Outcome {
   :passed_on(session.signal_for(command, edit caller) catch refusal { return :refused(refusal) })
 }
 
-// Two employees are asked the same questions and send the same commands. Each command has the same
-// outcome for both, until one releases a fact that doesn't fit the other. So it makes no difference
-// how their previews differ, if they decline them or leave them open.
+fn with_own_code(command: Command, caller: Cover) -> Command {
+  if command is :approve(about, _) { :approve(about, caller.offered?.code) } else { command }
+}
+
+// Two employees are asked the same questions and send the same commands, except that each has her
+// own codes, and only the first ever sends a wrong one. That's refused, and each other command has
+// the same outcome for both, until one releases a fact that doesn't fit the other. So their codes
+// make no difference, and nor do their previews, if they decline them or leave them open.
 pub fn two_calls_look_alike(
   list: Frozen<Staff>,
   promised: Promise,
@@ -43,8 +48,11 @@ pub fn two_calls_look_alike(
         )
       }
       :command(command) => {
+        is_code_wrong = hers.offered is not none and command != with_own_code(command, hers)
         outcome = outcome_of(command, edit hers)
-        if outcome_of(command, edit others) != outcome {
+        if is_code_wrong {
+          if outcome is not :refused(_) { return proof_only(false) }
+        } else if outcome_of(with_own_code(command, others), edit others) != outcome {
           return proof_only(
             outcome is :passed_on(:release(approved)) and not fits(others.caller, approved.fact)
           )
@@ -60,8 +68,8 @@ spec fn are_in_step(hers: Cover, others: Cover) -> Bool {
   identical(hers.staff, others.staff)
     and hers.promised == others.promised
     and hers.released == others.released
-    and hers.offered?.fact.about == others.offered?.fact.about
-    and if hers.offered is some(preview) and fits(others.caller, preview.fact) {
-      others.offered == preview
+    and hers.offered?.preview.fact.about == others.offered?.preview.fact.about
+    and if hers.offered?.preview is some(preview) and fits(others.caller, preview.fact) {
+      others.offered?.preview == preview
     }
 }

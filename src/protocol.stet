@@ -3,7 +3,14 @@ import ./staff { Staff, TopicId }
 
 pub const max_line_size = 4096
 
-pub type Command = say(Text) | hang_up | next | ask(TopicId) | approve(TopicId) | decline(TopicId)
+pub type Command =
+  | say(Text)
+  | hang_up
+  | next
+  | ask(TopicId)
+  // The code is whatever follows the topic, exactly as it was sent.
+  | approve(TopicId, code: Text?)
+  | decline(TopicId)
 
 pub table Refusal  | word: Str {
   bad_command      | "bad-command"
@@ -16,10 +23,14 @@ pub table Refusal  | word: Str {
   question_open    | "question-open"
   already_answered | "already-answered"
   not_asked        | "not-asked"
+  wrong_code       | "wrong-code"
 }
 
 pub fn parse(line: [u8], list: Staff) -> Command fails Refusal {
   claim if succeeds and result is :say(text) { is_plain(text) }
+  claim if succeeds and result is :approve(about, some(code)) {
+    line == "APPROVE " + list.topics[about].name + " " + code
+  }
 
   text = line.utf8() else fail Refusal.bad_text
   match text.cut(' ') {
@@ -27,7 +38,10 @@ pub fn parse(line: [u8], list: Staff) -> Command fails Refusal {
     ("HANGUP", none) => :hang_up
     ("NEXT", none) => :next
     ("ASK", some(name)) => :ask(parse_topic(name, list))
-    ("APPROVE", some(name)) => :approve(parse_topic(name, list))
+    ("APPROVE", some(rest)) => {
+      (name, code) = rest.cut(' ')
+      :approve(parse_topic(name, list), code)
+    }
     ("DECLINE", some(name)) => :decline(parse_topic(name, list))
     else => fail Refusal.bad_command
   }

@@ -13,6 +13,11 @@ expect read(
 ) fails Refusal.bad_command
 
 expect read("ASK grade") == :ask(1)
-expect read("APPROVE office") == :approve(0)
+expect read("APPROVE office 048213") == :approve(0, "048213")
+expect read("APPROVE office grade") == :approve(0, "grade")
+expect read("APPROVE office") == :approve(0, none)
 expect read("DECLINE office") == :decline(0)
-expect read(each("ASK id", "ASK ", "APPROVE office grade")) fails Refusal.no_such_topic
+
+expect read(
+  each("ASK id", "ASK ", "APPROVE id 048213", "DECLINE office 048213")
+) fails Refusal.no_such_topic

@@ -2,7 +2,7 @@
 // that are waiting for it, and then answers a command. Only its own task writes to its socket.
 import time
 import server/listener { Connection }
-import ./cover { Approved, Cover, Preview }
+import ./cover { Approved, Cover, Offer }
 import ./protocol { Command, Refusal }
 import ./staff { Staff, TopicId }
 import ./switchboard { Handset, Switchboard }
@@ -49,10 +49,10 @@ pub fn serve_caller(edit connection: Connection, take caller: Cover, list: Staff
 }
 
 fn send_preview(edit connection: Connection, edit caller: Cover, about: TopicId, list: Staff) {
-  // What's put on offer is sent to the caller, with its crowd.
+  // What's put on offer is sent to the caller, with its crowd and its code.
   claim if succeeds {
     any Cover.offer(_, _, _) returned offered {
-      offered is some(preview) and Connection.send(_, preview_line(preview, list).bytes) returned _
+      offered is some(offer) and Connection.send(_, preview_line(offer, list).bytes) returned _
     }
   }
 
@@ -60,19 +60,20 @@ fn send_preview(edit connection: Connection, edit caller: Cover, about: TopicId,
   claim never uses Log except [Connection.send]
   claim if fails { Cover.offer returned none or Connection.send failed _ }
 
-  preview = caller.offer(about, time.date(Clock.now())) else fail listener.EndReason.aborted
-  connection.send(preview_line(preview, list))
+  offer = caller.offer(about, time.date(Clock.now())) else fail listener.EndReason.aborted
+  connection.send(preview_line(offer, list))
 }
 
-fn preview_line(preview: Preview, list: Staff) -> Text {
-  "PREVIEW {preview.crowd} {preview.fact.words(list)}\n"
+fn preview_line(offer: Offer, list: Staff) -> Text {
+  "PREVIEW {offer.preview.crowd} {offer.preview.fact.words(list)} code {offer.code}\n"
 }
 
 fn obey_caller(command: Command, edit caller: Cover, handset: Handset) {
-  // A fact goes to the adviser only on the caller's command, and it's the one that was on offer.
+  // A fact goes to the adviser only if her cover accepts the topic and the code that she sent.
   claim before Handset.release(_, approved) {
-    command is :approve(about)
-      and any Cover.approve(_, given) returned answer { given == about and answer == approved }
+    any Cover.approve(_, about, code) returned answer {
+      command == :approve(about, code) and answer == approved
+    }
   }
 
   // The switchboard is told the command's signal, once, and nothing else.
@@ -95,7 +96,7 @@ pub fn signal_for(command: Command, edit caller: Cover) -> Signal fails Refusal 
   match command {
     :say(text) => :say(text)
     :hang_up => :hang_up
-    :approve(about) => :release(caller.approve(about) else fail Refusal.not_asked)
+    :approve(about, code) => :release(caller.approve(about, code))
     :decline(about) => if caller.decline(about) { :decline(about) } else { fail Refusal.not_asked }
     :next | :ask(_) => fail Refusal.bad_command
   }
@@ -135,7 +136,7 @@ fn obey_adviser(command: Command, handset: Handset) {
     :hang_up => handset.hang_up()
     :next => handset.wait_for_call()
     :ask(about) => handset.ask(about)
-    :approve(_) | :decline(_) => fail Refusal.bad_command
+    :approve(_, _) | :decline(_) => fail Refusal.bad_command
   }
 }
 

@@ -27,8 +27,8 @@ fn fact_of(caller: Int, about: TopicId) -> Approved {
   rows = List.filled_by(6, id => "{id},{id % 3},{id % 3},{id % 3}\n").join("")
   list = staff.parse("id,a,b,c\n{rows}") catch _ { panic("that's a staff list") }
   var hers = cover.Cover.new(Frozen.of(list), "{caller}", 2) else panic("she's listed")
-  _ = hers.offer(about, time.date(Moment.epoch()))
-  hers.approve(about) else panic("it's on offer")
+  code = hers.offer(about, time.date(Moment.epoch()))?.code
+  hers.approve(about, code) catch _ { panic("it's on offer") }
 }
 
 // ## A plain version of the switchboard, with one queue for everybody

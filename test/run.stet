@@ -57,13 +57,14 @@ fn release_everything(edit adviser: Client, edit caller: Client, first: Int) {
   var last_crowd = employee_count
   for topic in topics[first..] + topics[..first] {
     adviser.send("ASK {topic}")
-    preview = caller.wait_for("PREVIEW")
+    line = caller.wait_for("PREVIEW")
+    (preview, some(code)) = line.cut_text(" code ") else panic("a preview has no code")
     (count, words) = preview.cut(' ')
     crowd = count.to_int() else panic("a preview has no crowd")
     if not (promised <= crowd <= last_crowd) { panic("a crowd is the wrong size") }
     last_crowd = crowd
 
-    caller.send("APPROVE {topic}")
+    caller.send("APPROVE {topic} {code}")
     if adviser.wait_for("FACT") != words { panic("a fact differs from its preview") }
   }
 

@@ -2,6 +2,7 @@
 """Holds calls over TLS with the built relay, and checks that the log and the wire don't mark her."""
 import os
 import pathlib
+import re
 import socket
 import ssl
 import subprocess
@@ -110,8 +111,9 @@ try:
     exchange(pat, "ADVISE secret-token-of-pat", "WELCOME 2", "TOPICS office")
     exchange(pat, "NEXT", "OK", "CONNECTED")
     exchange(pat, "ASK office", "OK")
-    exchange(ann, None, "CONNECTED pat", 'PREVIEW 2 office "North"')
-    exchange(ann, "APPROVE office", "OK")
+    exchange(ann, None, "CONNECTED pat")
+    code = re.fullmatch(r'PREVIEW 2 office "North" code ([0-9]{6})\n', ann.readline())[1]
+    exchange(ann, f"APPROVE office {code}", "OK")
     ann.close()
     exchange(pat, None, 'FACT office "North"', "ENDED")
 
@@ -125,7 +127,7 @@ try:
     relay.terminate()
     log = relay.stdout.read()
     assert relay.wait(timeout=20) == 0
-    for private in ["annika", "North", "127.0.0.1"]:
+    for private in ["annika", "North", "127.0.0.1", code]:
         assert private not in log, log
 finally:
     relay.kill()
