@@ -1,6 +1,7 @@
 # Notes
 
 ## Open questions
+- **Should `DECLINE` get `no-call` while a caller is still waiting for an adviser?** `APPROVE` does, but `DECLINE` gets `not-asked`. We assume that it should stay so, since no ticket has asked to change it.
 - **Must the promise hold against an adviser who reasons from how wide an answer is?** If Leeds has 50 people and York has 2, and only York's are widened to "North", then "North" fits 52 people but means York. We assume that it must, and that the adviser has the staff list. So an answer is sometimes wider than the caller alone would need: here, Leeds says "North" too.
 - **Who chooses the promised number?** The operator does, for all calls, and each caller is told it as she signs in.
 - **Do advisers count toward a crowd?** They do if they're on the staff list, since the spec counts employees. An adviser can rule herself out, so an operator should allow for that in the promise.
@@ -25,6 +26,7 @@
 - A question always gets a preview. If nothing narrower is safe, the answer covers the whole crowd that remains.
 - Earlier questions get the narrower answers, so an adviser should ask first for what matters most.
 - An adviser isn't shown a declined answer or a crowd's size. She may ask a declined question again, but not an answered one.
+- `APPROVE`'s refusals come in this order: `no-such-topic`, `no-call`, `not-asked`, `wrong-code`.
 - A code has to be repeated exactly, with any leading zeros and no extra spaces. There's no limit on wrong ones.
 - Years are whole years, on the day of the question in UTC. One from 29 February is complete on 1 March, and someone who hasn't started has 0.
 - Callers and advisers are each served in the order that they began to wait. Once signed in, nobody is dropped for being silent. An adviser who reads nothing for a minute while her connection is full is dropped, but a caller isn't.

@@ -400,6 +400,22 @@ test "a question that's asked again has a new code" with scenarios {
   })
 }
 
+test "an APPROVE's other refusals come before wrong-code" with scenarios {
+  with_demo(() => {
+    expect call("ann") == "WAITING\n"
+    expect send("ann", "APPROVE height 123456") == "ERROR no-such-topic\n"
+    expect send("ann", each("APPROVE office 123456", "APPROVE office")) == "ERROR no-call\n"
+    expect send("ann", "DECLINE office") == "ERROR not-asked\n"
+
+    expect advise("pat") == "OK\nCONNECTED\n" and receive("ann") == "CONNECTED pat\n"
+    screen = ask("pat", "ann", "office")
+    code = each(screen.code, "wrong")
+    expect send("ann", "APPROVE grade {code}") == "ERROR not-asked\n"
+    expect send("ann", "APPROVE height {code}") == "ERROR no-such-topic\n"
+    expect receive("pat") == ""
+  })
+}
+
 // What a caller might put after the topic in an APPROVE.
 type Attempt =
   | no_code

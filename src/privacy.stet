@@ -6,12 +6,16 @@ import ./protocol { Command }
 import ./session { Signal }
 
 // The two things that reach a caller's cover: the adviser's questions, and her own commands.
-pub type Input = question(TopicId, time.Date) | command(Command)
+pub type Input = question(TopicId, time.Date) | command(Command, is_in_call: Bool)
 
 type Outcome = passed_on(Signal) | refused(Refusal)
 
-fn outcome_of(command: Command, edit caller: Cover) -> Outcome {
-  :passed_on(session.signal_for(command, edit caller) catch refusal { return :refused(refusal) })
+fn outcome_of(command: Command, is_in_call: Bool, edit caller: Cover) -> Outcome {
+  signal = session.signal_for(command, is_in_call, edit caller) catch refusal {
+    return :refused(refusal)
+  }
+
+  :passed_on(signal)
 }
 
 fn with_own_code(command: Command, caller: Cover) -> Command {
@@ -47,12 +51,12 @@ pub fn two_calls_look_alike(
           hers.staff, hers.released, hers.caller, others.caller, about, day, hers.promised,
         )
       }
-      :command(command) => {
+      :command(command, is_in_call) => {
         is_code_wrong = hers.offered is not none and command != with_own_code(command, hers)
-        outcome = outcome_of(command, edit hers)
+        outcome = outcome_of(command, is_in_call, edit hers)
         if is_code_wrong {
           if outcome is not :refused(_) { return proof_only(false) }
-        } else if outcome_of(with_own_code(command, others), edit others) != outcome {
+        } else if outcome_of(with_own_code(command, others), is_in_call, edit others) != outcome {
           return proof_only(
             outcome is :passed_on(:release(approved)) and not fits(others.caller, approved.fact)
           )

@@ -77,25 +77,26 @@ fn obey_caller(command: Command, edit caller: Cover, handset: Handset) {
   }
 
   // The switchboard is told the command's signal, once, and nothing else.
-  claim never uses Switchboard except [pass_on]
+  claim never uses Switchboard except [pass_on, Handset.is_in_call]
   claim before pass_on(signal, _) {
     not pass_on called
-      and any signal_for(given, _) returned made { given == command and made == signal }
+      and any signal_for(given, _, _) returned made { given == command and made == signal }
   }
 
   claim signal_for called
-  claim after signal_for(_, _) returned _ { pass_on called }
+  claim after signal_for(_, _, _) returned _ { pass_on called }
 
-  pass_on(signal_for(command, edit caller), handset)
+  pass_on(signal_for(command, handset.is_in_call(), edit caller), handset)
 }
 
 // All that a caller can tell the switchboard. privacy.stet proves that it doesn't give her away.
 pub type Signal = say(Text) | hang_up | release(Approved) | decline(TopicId)
 
-pub fn signal_for(command: Command, edit caller: Cover) -> Signal fails Refusal {
+pub fn signal_for(command: Command, is_in_call: Bool, edit caller: Cover) -> Signal fails Refusal {
   match command {
     :say(text) => :say(text)
     :hang_up => :hang_up
+    :approve(_, _) if not is_in_call => fail Refusal.no_call
     :approve(about, code) => :release(caller.approve(about, code))
     :decline(about) => if caller.decline(about) { :decline(about) } else { fail Refusal.not_asked }
     :next | :ask(_) => fail Refusal.bad_command

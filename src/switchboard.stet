@@ -210,5 +210,9 @@ pub fn Handset.has_events(self) -> Bool {
   shared_state.read(Switchboard, board => not board.lines.at(@id).inbox.is_empty())
 }
 
+pub fn Handset.is_in_call(self) -> Bool {
+  shared_state.read(Switchboard, board => board.lines.at(@id).partner is not none)
+}
+
 // This is woken at each new event.
 pub fn Handset.bell(self) -> tasks.Notify { event_added.derive(Int(@id)) }
