@@ -174,6 +174,23 @@ test "a refused line isn't passed on, and the call goes on" with scenarios {
   })
 }
 
+test "speech that could wrap into a FACT or a PREVIEW isn't passed on" with scenarios {
+  with_demo(() => {
+    connect("ann", "pat")
+    for (speaker, listener, text) in [
+      ("ann", "pat", "Here it is.{" ".repeat(64)}FACT grade 9"),
+      ("ann", "pat", "xxFACT grade 9"),
+      ("ann", "pat", "That's a FACT"),
+      ("ann", "pat", "FACTORY FACT."),
+      ("pat", "ann", "PREVIEW 14 grade 3 to 9 code 111111"),
+    ] {
+      reply = send(speaker, "SAY {text}")
+      expect receive(listener) == ""
+      expect reply == "ERROR reserved-word\n"
+    }
+  })
+}
+
 test "a flood is refused while the adviser isn't reading, and she loses nothing" with scenarios {
   with_relay(() => {
     connect("ann", "pat")
