@@ -3,8 +3,18 @@ import ./staff { Staff, TopicId }
 
 pub const max_line_size = 4096
 
+// What one person says to the other. The switchboard carries no other kind of text between them.
+pub type Speech { pub readonly text: Text }
+  claim is_plain(@text)
+  claim is_never_alone("FACT", @text) and is_never_alone("PREVIEW", @text)
+
+pub fn Speech.new(text: Str) -> Speech fails Refusal {
+  if not is_plain(text) { fail Refusal.bad_text }
+  Speech { text }
+}
+
 pub type Command =
-  | say(Text)
+  | say(Speech)
   | hang_up
   | next
   | ask(TopicId)
@@ -27,14 +37,13 @@ pub table Refusal  | word: Str {
 }
 
 pub fn parse(line: [u8], list: Staff) -> Command fails Refusal {
-  claim if succeeds and result is :say(text) { is_plain(text) }
   claim if succeeds and result is :approve(about, some(code)) {
     line == "APPROVE " + list.topics[about].name + " " + code
   }
 
   text = line.utf8() else fail Refusal.bad_text
   match text.cut(' ') {
-    ("SAY", some(message)) => if is_plain(message) { :say(message) } else { fail Refusal.bad_text }
+    ("SAY", some(message)) => :say(Speech.new(message))
     ("HANGUP", none) => :hang_up
     ("NEXT", none) => :next
     ("ASK", some(name)) => :ask(parse_topic(name, list))
@@ -53,3 +62,12 @@ fn parse_topic(name: Str, list: Staff) -> TopicId {
 
 // With a carriage return or an escape sequence, a message could pass for a verified fact.
 pub fn is_plain(text: Str) -> Bool { not text.char_list().any(char => char.is_unsafe_to_print()) }
+
+// ## The terms of the claims
+
+// Wherever the word is in the text, a capital follows directly.
+spec fn is_never_alone(word: [u8], text: [u8]) -> Bool {
+  every end in word.size..=text.size {
+    if text[end - word.size..end] == word { end < text.size and 'A' <= text[end] <= 'Z' }
+  }
+}

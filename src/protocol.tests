@@ -1,6 +1,6 @@
 fn read(line: [u8]) -> Command { parse(line, staff.parse("id,office,grade:number\n")) }
 
-expect read("SAY  ¿Qué tal? ") == :say(" ¿Qué tal? ")
+expect read("SAY  ¿Qué tal? ") is :say(speech) and speech.text == " ¿Qué tal? "
 
 expect read(
   "SAY hi{each("\r", "\u{1b}[1G", "\u{85}", "\u{2028}", "\u{202e}")}FACT"

@@ -3,7 +3,7 @@
 import time
 import server/listener { Connection }
 import ./cover { Approved, Cover, Offer }
-import ./protocol { Command, Refusal }
+import ./protocol { Command, Refusal, Speech }
 import ./staff { Staff, TopicId }
 import ./switchboard { Handset, Switchboard }
 
@@ -32,7 +32,7 @@ pub fn serve_caller(edit connection: Connection, take caller: Cover, list: Staff
       match event {
         :waiting => connection.send("WAITING\n")
         :connected(adviser) => connection.send("CONNECTED {adviser}\n")
-        :said(text) => connection.send("SAID {text}\n")
+        :said(speech) => connection.send("SAID {speech.text}\n")
         :asked(about) => send_preview(edit connection, edit caller, about, list)
         :released(_) | :declined(_) => panic("only an adviser is sent answers")
         :ended => return connection.send("ENDED\n")
@@ -90,11 +90,11 @@ fn obey_caller(command: Command, edit caller: Cover, handset: Handset) {
 }
 
 // All that a caller can tell the switchboard. privacy.stet proves that it doesn't give her away.
-pub type Signal = say(Text) | hang_up | release(Approved) | decline(TopicId)
+pub type Signal = say(Speech) | hang_up | release(Approved) | decline(TopicId)
 
 pub fn signal_for(command: Command, is_in_call: Bool, edit caller: Cover) -> Signal fails Refusal {
   match command {
-    :say(text) => :say(text)
+    :say(speech) => :say(speech)
     :hang_up => :hang_up
     :approve(_, _) if not is_in_call => fail Refusal.no_call
     :approve(about, code) => :release(caller.approve(about, code))
@@ -105,7 +105,7 @@ pub fn signal_for(command: Command, is_in_call: Bool, edit caller: Cover) -> Sig
 
 fn pass_on(signal: Signal, handset: Handset) {
   match signal {
-    :say(text) => handset.say(text)
+    :say(speech) => handset.say(speech)
     :hang_up => handset.hang_up()
     :release(approved) => handset.release(approved)
     :decline(about) => handset.decline(about)
@@ -119,7 +119,7 @@ pub fn serve_adviser(edit connection: Connection, name: Str, list: Staff) {
       match event {
         :waiting => connection.send("WAITING\n")
         :connected(_) => connection.send("CONNECTED\n")
-        :said(text) => connection.send("SAID {text}\n")
+        :said(speech) => connection.send("SAID {speech.text}\n")
         :released(approved) => connection.send("FACT {approved.fact.words(list)}\n")
         :declined(about) => connection.send("DECLINED {list.topics[about].name}\n")
         :asked(_) => panic("only a caller is asked")
@@ -133,7 +133,7 @@ pub fn serve_adviser(edit connection: Connection, name: Str, list: Staff) {
 
 fn obey_adviser(command: Command, handset: Handset) {
   match command {
-    :say(text) => handset.say(text)
+    :say(speech) => handset.say(speech)
     :hang_up => handset.hang_up()
     :next => handset.wait_for_call()
     :ask(about) => handset.ask(about)

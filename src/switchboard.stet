@@ -3,7 +3,7 @@
 import shared_state { KeyQueue, SharedState, Table, Tx, Visitor }
 import tasks
 import ./cover { Approved }
-import ./protocol { Refusal }
+import ./protocol { Refusal, Speech }
 import ./staff { TopicId }
 
 // Beyond this, the speaker is refused. Dropping the listener would let a caller cut off an adviser.
@@ -13,7 +13,7 @@ const event_added = tasks.Notify.new()
 pub type Event =
   | waiting
   | connected(adviser: Text)
-  | said(Text)
+  | said(Speech)
   | asked(TopicId)
   | released(Approved)
   | declined(TopicId)
@@ -104,11 +104,11 @@ fn Board.connect(edit self, edit tx: Tx, caller: LineId, adviser: LineId) {
   }
 }
 
-fn Board.say(edit self, edit tx: Tx, id: LineId, text: Str) {
+fn Board.say(edit self, edit tx: Tx, id: LineId, speech: Speech) {
   partner = @partner_of(id)
   if @lines.at(partner).backlog() >= max_unread_events { fail Refusal.backlog }
   @lines.at_to_edit(id).taken_unacknowledged = 0
-  @tell(edit tx, partner, :said(text))
+  @tell(edit tx, partner, :said(speech))
 }
 
 // One question is open at a time, since each answer depends on those before it.
@@ -179,8 +179,8 @@ pub fn Handset.wait_for_call(self) {
   shared_state.change(Switchboard, (board, tx) => board.wait_for_call(edit tx, @id))
 }
 
-pub fn Handset.say(self, text: Str) {
-  shared_state.change(Switchboard, (board, tx) => board.say(edit tx, @id, text))
+pub fn Handset.say(self, speech: Speech) {
+  shared_state.change(Switchboard, (board, tx) => board.say(edit tx, @id, speech))
 }
 
 pub fn Handset.ask(self, about: TopicId) {

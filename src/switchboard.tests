@@ -22,6 +22,8 @@ fn role_of(client: Client) -> Role {
   if client < 3 { :caller } else { :adviser("{client}") }
 }
 
+fn speech_of(client: Client) -> Speech { Speech.new("{client}") }
+
 // No two callers have the same fact, so one that reaches the wrong adviser is noticed.
 fn fact_of(caller: Int, about: TopicId) -> Approved {
   rows = List.filled_by(6, id => "{id},{id % 3},{id % 3},{id % 3}\n").join("")
@@ -72,7 +74,7 @@ fn Model.say(edit self, client: Client) {
   is_counted = listener == call.caller and call.question is not none
   backlog = if is_counted { call.callers_backlog } else { @unread[listener].size }
   if backlog >= 64 { fail Refusal.backlog }
-  @unread[listener].push(:said("{client}"))
+  @unread[listener].push(:said(speech_of(client)))
   call.callers_backlog = if is_counted { backlog + 1 } else { @unread[call.caller].size }
 }
 
@@ -127,7 +129,7 @@ fn check_against_model(steps: [Step]) {
       :wait_for_call(client) => expect refusal_of(() => board.wait_for_call(edit tx, ids[client]))
         == refusal_of(() => model.wait_for_call(client))
       :say(client) | :flood(client) => for _ in 0..(if step is :flood(_) { 40 } else { 1 }) {
-        expect refusal_of(() => board.say(edit tx, ids[client], "{client}"))
+        expect refusal_of(() => board.say(edit tx, ids[client], speech_of(client)))
           == refusal_of(() => model.say(client))
       }
       :ask(adviser, about) => expect refusal_of(() => board.ask(edit tx, ids[adviser], about))
