@@ -6,7 +6,6 @@
 - **Who chooses the promised number?** The operator does, for all calls, and each caller is told it as she signs in.
 - **Do advisers count toward a crowd?** They do if they're on the staff list, since the spec counts employees. An adviser can rule herself out, so an operator should allow for that in the promise.
 - **May one employee hold many calls at once?** Yes, though she could fill the queue that way, or take every connection, so that advisers get `full` too. A limit for each person would let whoever issued her token find out that she's on a call, by running into it.
-- **Must a message be safe to show on a bare terminal (rule 6)?** We assume that a client marks where each line begins. In `openssl s_client`, a `SAY` that's padded to the terminal's width wraps, and its second row can look like a `FACT` or a `PREVIEW`. The alternative is to supply a client.
 - **May an answer show a colleague's exact value?** It does, since it's made of values that people in the crowd really have. With a promise of 2, Ann releases "York", is shown `pay 31000 to 58250`, and so learns the pay of the only other person there. An operator should put bands in such a column. The alternative is for the relay to round a range outward.
 - **Must a declined answer stay hidden if the caller's client works against her (rule 5)?** We assume not. README.md's "What it can't hide" has the two ways that we've seen: a client that declines hundreds of times by itself, and one that sends without reading. Closing them would take a limit on asking again, and previews that are padded to one length.
 
@@ -18,6 +17,7 @@
 5. Nothing that the relay tells an adviser or writes down says who I am, or ties one of my calls to another.
 6. What's said in my call reaches only the other person in it, and can't pass for a verified fact.
 7. My adviser learns nothing from my codes, right or wrong.
+8. No speech reaches anyone with `FACT` or `PREVIEW` in it, unless a capital from A to Z follows directly.
 
 ## Other rules
 - The relay doesn't start unless every employee has a token, and every caller's token is an employee's. Someone who can't call would hide nobody.

@@ -132,8 +132,8 @@ test "the relay doesn't start with a promise that it couldn't keep" with scenari
 test "a caller and an adviser talk, however long they pause, until one hangs up" with scenarios {
   with_relay(() => {
     connect("ann", "pat")
-    expect send("ann", "SAY FACT grade 9") == "OK\n"
-    expect receive("pat") == "SAID FACT grade 9\n"
+    expect send("ann", "SAY I have a question.") == "OK\n"
+    expect receive("pat") == "SAID I have a question.\n"
 
     wait(2h)
     expect send("pat", "SAY Go on.") == "OK\n"
@@ -191,6 +191,28 @@ test "speech that could wrap into a FACT or a PREVIEW isn't passed on" with scen
   })
 }
 
+test "speech that only resembles those words is passed on unchanged" with scenarios {
+  with_demo(() => {
+    connect("ann", "pat")
+    for text in ["In fact, I saw a Preview", "I work in the FACTORY", "PREVIEWS"] {
+      for (speaker, listener) in [("ann", "pat"), ("pat", "ann")] {
+        expect send(speaker, "SAY {text}") == "OK\n"
+        expect receive(listener) == "SAID {text}\n"
+      }
+    }
+  })
+}
+
+test "reserved-word comes after too-long and bad-text, and before no-call" with scenarios {
+  with_demo(() => {
+    expect call("ann") == "WAITING\n"
+    expect send("ann", "SAY FACT {"x".repeat(4088)}") == "ERROR too-long\n"
+    expect send("ann", "SAY FACT grade 9\t") == "ERROR bad-text\n"
+    expect send("ann", "SAY FACT grade 9") == "ERROR reserved-word\n"
+    expect send("ann", "SAY hello") == "ERROR no-call\n"
+  })
+}
+
 test "a flood is refused while the adviser isn't reading, and she loses nothing" with scenarios {
   with_relay(() => {
     connect("ann", "pat")
@@ -202,6 +224,7 @@ test "a flood is refused while the adviser isn't reading, and she loses nothing"
     }
 
     expect send("ann", line) == "ERROR backlog\n"
+    expect send("ann", "SAY FACT grade 9") == "ERROR reserved-word\n"
     expect receive("pat").lines().size == accepted
     expect send("ann", line) == "OK\n"
   })

@@ -9,8 +9,27 @@ pub type Speech { pub readonly text: Text }
   claim is_never_alone("FACT", @text) and is_never_alone("PREVIEW", @text)
 
 pub fn Speech.new(text: Str) -> Speech fails Refusal {
+  claim if not is_plain(text) {
+    fails Refusal.bad_text
+  } else if is_never_alone("FACT", text) and is_never_alone("PREVIEW", text) {
+    succeeds and result.text == text
+  } else {
+    fails Refusal.reserved_word
+  }
+
   if not is_plain(text) { fail Refusal.bad_text }
+  if has_word(text, "FACT") or has_word(text, "PREVIEW") { fail Refusal.reserved_word }
   Speech { text }
+}
+
+// A screen may wrap a line anywhere, so it makes no difference what comes before the word.
+fn has_word(text: [u8], word: [u8]) -> Bool {
+  for at in 0..=text.size {
+    after = text[at..].strip_prefix(word) else continue
+    if after.first() is not some('A'..='Z') { return true }
+  }
+
+  false
 }
 
 pub type Command =
@@ -26,6 +45,7 @@ pub table Refusal  | word: Str {
   bad_command      | "bad-command"
   bad_text         | "bad-text"
   too_long         | "too-long"
+  reserved_word    | "reserved-word"
   no_call          | "no-call"
   busy             | "busy"
   backlog          | "backlog"

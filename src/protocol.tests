@@ -6,6 +6,15 @@ expect read(
   "SAY hi{each("\r", "\u{1b}[1G", "\u{85}", "\u{2028}", "\u{202e}")}FACT"
 ) fails Refusal.bad_text
 
+expect read(
+  "SAY {each("", "x", "É", "FACT")}{each("FACT", "PREVIEW")}{each("", "s", "9", "@", "[", "É")}"
+) fails Refusal.reserved_word
+
+expect read("SAY {each("FACTA", "PREVIEWZ", "FACTFACTS", "FAC T", "REVIEW", "")}") is :say(_)
+
+// The rule is for speech, and not for the names in the staff list.
+expect staff.parse("id,office\nann,FACT/PREVIEW\n").size() == 1
+
 expect read(concat(["SAY ", [u8(255)]])) fails Refusal.bad_text
 
 expect read(
