@@ -2,20 +2,14 @@
 
 ## Open questions
 - **Should `DECLINE` get `no-call` while a caller is still waiting for an adviser?** `APPROVE` does, but `DECLINE` gets `not-asked`. We assume that it should stay so, since no ticket has asked to change it.
-- **Must the promise hold against an adviser who reasons from how wide an answer is?** If Leeds has 50 people and York has 2, and only York's are widened to "North", then "North" fits 52 people but means York. We assume that it must, and that the adviser has the staff list. So an answer is sometimes wider than the caller alone would need: here, Leeds says "North" too.
-- **Who chooses the promised number?** The operator does, for all calls, and each caller is told it as she signs in.
-- **Do advisers count toward a crowd?** They do if they're on the staff list, since the spec counts employees. An adviser can rule herself out, so an operator should allow for that in the promise.
-- **May one employee hold many calls at once?** Yes, though she could fill the queue that way, or take every connection, so that advisers get `full` too. A limit for each person would let whoever issued her token find out that she's on a call, by running into it.
-- **May an answer show a colleague's exact value?** It does, since it's made of values that people in the crowd really have. With a promise of 2, Ann releases "York", is shown `pay 31000 to 58250`, and so learns the pay of the only other person there. An operator should put bands in such a column. The alternative is for the relay to round a range outward.
-- **Must a declined answer stay hidden if the caller's client works against her (rule 5)?** We assume not. README.md's "What it can't hide" has the two ways that we've seen: a client that declines hundreds of times by itself, and one that sends without reading. Closing them would take a limit on asking again, and previews that are padded to one length.
 
 ## Rules that must always hold
 1. Everything that I've released in a call, taken together, fits at least the promised number of employees.
 2. Every fact that's released about me is true.
 3. Nothing about me is released unless I send back the code that came with that very preview, which shows the fact and the size of the crowd that it leaves.
-4. An answer's width doesn't give me away: everyone in my crowd would have been offered the same one.
-5. Nothing that the relay tells an adviser or writes down says who I am, or ties one of my calls to another.
-6. What's said in my call reaches only the other person in it, and can't pass for a verified fact.
+4. An answer's width doesn't give me away, even to an adviser who has the staff list: everyone in my crowd would have been offered the same one.
+5. Nothing that the relay tells an adviser or writes down says who I am, or ties one of my calls to another. The owner accepts the limits in README.md's "What it can't hide".
+6. What's said in my call reaches only the other person in it, and can't pass for a verified fact on a client that marks where lines begin.
 7. My adviser learns nothing from my codes, right or wrong.
 8. No speech reaches anyone with `FACT` or `PREVIEW` in it, unless a capital from A to Z follows directly.
 
@@ -29,6 +23,7 @@
 - `APPROVE`'s refusals come in this order: `no-such-topic`, `no-call`, `not-asked`, `wrong-code`.
 - A code has to be repeated exactly, with any leading zeros and no extra spaces. There's no limit on wrong ones.
 - Years are whole years, on the day of the question in UTC. One from 29 February is complete on 1 March, and someone who hasn't started has 0.
+- One employee may hold many calls at once. A flood of connections is for the operator's network to stop.
 - Callers and advisers are each served in the order that they began to wait. Once signed in, nobody is dropped for being silent. An adviser who reads nothing for a minute while her connection is full is dropped, but a caller isn't.
 - The other person sees the same `ENDED` for a hang-up as for a lost connection, and a call can't be resumed.
 - `SAY` is refused with `backlog` while 64 messages are waiting to be sent to the other person, and with `bad-text` if it has a tab, another control character or a mark that changes the direction of text.
