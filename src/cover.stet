@@ -82,7 +82,8 @@ pub fn Cover.offer(edit self, about: TopicId, day: time.Date) -> Offer? {
       and preview == widen(@staff, @released, @caller, about, day, @promised)
   }
 
-  // The code is six digits, drawn for this offer from all that there are.
+  // The code is six digits, drawn once for this offer from all that there are.
+  claim clock.random_id.calls.size <= 1
   claim if result is some(offer) {
     offer.code.size == 6 and any clock.random_id(limit) returned drawn {
       limit == 1_000_000 and offer.code == drawn.zero_pad(6)
