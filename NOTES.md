@@ -1,10 +1,10 @@
 # Notes
 
 ## Open questions
-- **Should `DECLINE` get `no-call` while a caller is still waiting for an adviser?** `APPROVE` does, but `DECLINE` gets `not-asked`. We assume that it should stay so, since no ticket has asked to change it.
+- **Should a caller be able to find out whether a name is in the staff list?** Her own `CHECK` is `bad-command` only if it's well formed, so she gets `bad-value` for a name that isn't there. We assume that's acceptable, since her `ASK` is refused in the same order, and it doesn't say whose name it is.
 
 ## Rules that must always hold
-1. Everything that I've released in a call, taken together, fits at least the promised number of employees.
+1. Everything that I've released in a call, taken together, fits at least the promised number of employees, however checks and other questions are mixed.
 2. Every fact that's released about me is true.
 3. Nothing about me is released unless I send back the code that came with that very preview, which shows the fact and the size of the crowd that it leaves.
 4. An answer's width doesn't give me away, even to an adviser who has the staff list: everyone in my crowd would have been offered the same one.
@@ -12,6 +12,8 @@
 6. What's said in my call reaches only the other person in it, and can't pass for a verified fact on a client that marks where lines begin.
 7. My adviser learns nothing from my codes, right or wrong.
 8. No speech reaches anyone with `FACT` or `PREVIEW` in it, unless a capital from A to Z follows directly.
+9. Where a check's line falls, and whether it's withheld, is the same for everyone in my crowd. Approving it takes from my crowd only those across that line.
+10. Unless I approve it, a check tells my adviser nothing about me or my crowd.
 
 ## Other rules
 - The relay doesn't start unless every employee has a token, and every caller's token is an employee's. Someone who can't call would hide nobody.
@@ -19,8 +21,10 @@
 - A topic's name is made of lower-case letters, digits, `-` and `_`.
 - A question always gets a preview. If nothing narrower is safe, the answer covers the whole crowd that remains.
 - Earlier questions get the narrower answers, so an adviser should ask first for what matters most.
-- An adviser isn't shown a declined answer or a crowd's size. She may ask a declined question again, but not an answered one.
-- `APPROVE`'s refusals come in this order: `no-such-topic`, `no-call`, `not-asked`, `wrong-code`.
+- An adviser isn't shown a declined answer or a crowd's size. She may repeat a declined `ASK`, but not an approved one. She may check a topic any number of times, before or after its `ASK`.
+- `APPROVE`'s refusals come in this order: `no-such-topic`, `no-call`, `not-asked`, `wrong-code`. `DECLINE` has the first three, in that order.
+- A `CHECK` with nothing after the space that follows its topic has no value, so it's `bad-command`, whatever the topic.
+- A check's number is read as a number column's cell is, even for years. So `+04` is answered as `4`, and `CHECK service -1` is accepted.
 - A code has to be repeated exactly, with any leading zeros and no extra spaces. There's no limit on wrong ones.
 - Years are whole years, on the day of the question in UTC. One from 29 February is complete on 1 March, and someone who hasn't started has 0.
 - One employee may hold many calls at once. A flood of connections is for the operator's network to stop.
