@@ -445,7 +445,6 @@ test "an APPROVE's other refusals come before wrong-code" with scenarios {
     expect call("ann") == "WAITING\n"
     expect send("ann", "APPROVE height 123456") == "ERROR no-such-topic\n"
     expect send("ann", each("APPROVE office 123456", "APPROVE office")) == "ERROR no-call\n"
-    expect send("ann", "DECLINE office") == "ERROR not-asked\n"
 
     expect advise("pat") == "OK\nCONNECTED\n" and receive("ann") == "CONNECTED pat\n"
     screen = ask("pat", "ann", "office")
@@ -453,6 +452,17 @@ test "an APPROVE's other refusals come before wrong-code" with scenarios {
     expect send("ann", "APPROVE grade {code}") == "ERROR not-asked\n"
     expect send("ann", "APPROVE height {code}") == "ERROR no-such-topic\n"
     expect receive("pat") == ""
+  })
+}
+
+test "a waiting caller's DECLINE is refused as her APPROVE is" with scenarios {
+  with_demo(() => {
+    expect call("ann") == "WAITING\n"
+    expect send("ann", "DECLINE office") == "ERROR no-call\n"
+    expect send("ann", "DECLINE height") == "ERROR no-such-topic\n"
+
+    expect advise("pat") == "OK\nCONNECTED\n" and receive("ann") == "CONNECTED pat\n"
+    expect send("ann", "DECLINE office") == "ERROR not-asked\n"
   })
 }
 

@@ -96,7 +96,7 @@ pub fn signal_for(command: Command, is_in_call: Bool, edit caller: Cover) -> Sig
   match command {
     :say(speech) => :say(speech)
     :hang_up => :hang_up
-    :approve(_, _) if not is_in_call => fail Refusal.no_call
+    :approve(_, _) | :decline(_) if not is_in_call => fail Refusal.no_call
     :approve(about, code) => :release(caller.approve(about, code))
     :decline(about) => if caller.decline(about) { :decline(about) } else { fail Refusal.not_asked }
     :next | :ask(_) => fail Refusal.bad_command
