@@ -1,5 +1,7 @@
 // A topic is a column of the staff list, which an adviser may ask about. Whatever it holds, an
 // employee's value is an Int, so that the rules about crowds needn't know one kind from another.
+part checks
+
 import json
 import time
 import ./protocol

@@ -90,3 +90,76 @@ test "years say which day they're true on" {
   expect answers("service:since", 2, [("2024-01-08", 1), ("2024-01-09", 1), ("2001-06-15", 2)])
     == ["2 to 3 years on 2027-01-08", "2 to 3 years on 2027-01-08", "25 years on 2027-01-08"]
 }
+
+// ## Checks
+
+// Returns the yes side of a check's line, when each text is the cell of that many of the crowd.
+fn placed(heading: Str, value: Str, promised: Int, headcounts: [(Str, Int)]) -> Text {
+  day = date("2027-01-08")
+  column = Topic.of_column(heading, headcounts.map(((text, _)) => text)) else panic("bad heading")
+  values =
+    headcounts.flat_map(((text, count)) => List.filled(count, column.read_cell(text).value_on(day)))
+
+  asked = column.read_line(value) else return "bad value"
+  line = column.place_line(asked, values.sorted(), promised) else return "withheld"
+  column.describe_side(line, true, day)
+}
+
+fn placed_grade(value: Str, promised: Int) -> Text {
+  placed("grade:number", value, promised, [("1", 1), ("3", 2), ("7", 2), ("9", 1)])
+}
+
+test placed_grade {
+  "5", 3   => "5 or more"
+  "+05", 3 => "5 or more"
+  "1", 3   => "1 or more"
+  "10", 3  => "10 or more"
+  "2", 3   => "4 or more"
+  "9", 3   => "7 or more"
+  "5", 4   => "withheld"
+  "1", 6   => "1 or more"
+  "5 ", 3  => "bad value"
+  "1.5", 3 => "bad value"
+}
+
+test "a line can't fall among people who have the same number" {
+  expect placed("grade:number", each("2", "3"), 2, [("1", 1), ("2", 9), ("3", 1)]) == "withheld"
+}
+
+test "a line can be asked for, or moved, at either end of the numbers" {
+  (least, greatest) = ("{Int.min_value()}", "{Int.max_value()}")
+  expect placed("pay:number", least, 2, [(least, 2), (greatest, 2)]) == "{least} or more"
+  expect placed("pay:number", "0", 2, [(least, 1), (greatest, 3)]) == "withheld"
+  expect placed("pay:number", "0", 2, [(least, 1), ("{Int.max_value() - 1}", 1), (greatest, 2)])
+    == "{greatest} or more"
+  expect placed("pay:number", "{greatest}0", 2, [(least, 2)]) == "bad value"
+}
+
+test "a line in years says which day it's true on" {
+  expect placed("service:since", "3", 2, [("2024-01-09", 2), ("2024-01-08", 2)])
+    == "3 or more years on 2027-01-08"
+}
+
+fn placed_office(value: Str, promised: Int) -> Text {
+  placed("office", value, promised, [
+    ("Peru", 4),
+    ("UK East", 0),
+    ("UK/North/Leeds", 2),
+    ("UK/North/York", 1),
+    ("UK/South/Bath", 1),
+  ])
+}
+
+test placed_office {
+  "UK/North/Leeds", 2 => `"UK/North/Leeds"`
+  "UK/North/York", 2  => `"UK/North"`
+  "UK/North/York", 4  => `"UK"`
+  "UK/North", 4       => `"UK"`
+  "UK/North/York", 5  => "withheld"
+  "Peru", 5           => "withheld"
+  "UK East", 5        => `"UK East"`
+  "North", 2          => "bad value"
+  "UK/", 2            => "bad value"
+  "UK/Nor", 2         => "bad value"
+  "uk", 2             => "bad value"
+}

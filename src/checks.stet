@@ -1,0 +1,72 @@
+// A check is a yes-or-no question, which draws a line through the crowd. Nothing here is told who
+// the caller is, so the line falls in the same place for everyone. She only picks a side.
+part of topic
+
+// The answer is yes from a number upward, or for the values that a name or a group stands for.
+pub type Line = from(Int) | around(name: Text, span: Cut)
+
+// The values for which the answer is yes.
+pub fn Line.inside(self) -> Cut {
+  match self {
+    :from(number) => from_upward(number)
+    :around(_, span) => span
+  }
+}
+
+// Reads the value in a CHECK. Returns none unless it's one that this topic can be checked for.
+pub fn Topic.read_line(self, text: Str) -> Line? {
+  if @kind is not :names { return :from(try text.to_int()) }
+
+  group = @span_of(text)
+  if width(group) > 0 { return :around(text, group) }
+  name = Cut { low: @position_of(text), high: @paths.partition_point(each => each <= text) - 1 }
+  if width(name) > 0 { :around(text, name) } else { none }
+}
+
+// Returns where the line falls in a crowd with these sorted values, or none if the answer has to be
+// withheld.
+pub fn Topic.place_line(self, asked: Line, values: [Int], promised: Int) -> Line? {
+  proved require values.is_sorted() and 0 < promised <= values.size
+
+  count = headcount(values, asked.inside())
+  if count == 0 or count == values.size or leaves_enough(values, asked.inside(), promised) {
+    return asked
+  }
+
+  match asked {
+    :from(number) => :from(try nearest_number(number, values, promised))
+    :around(name, _) => @nearest_group(name, values, promised)
+  }
+}
+
+fn leaves_enough(values: [Int], cut: Cut, promised: Int) -> Bool {
+  promised <= headcount(values, cut) <= values.size - promised
+}
+
+// The line has to be above the lowest `promised` values, and not above the highest.
+fn nearest_number(asked: Int, values: [Int], promised: Int) -> Int? {
+  last_below = values[promised - 1]
+  first_above = values[values.size - promised]
+  if last_below >= first_above { return none }
+  asked.clamp(last_below + 1, first_above)
+}
+
+fn Topic.nearest_group(self, name: Str, values: [Int], promised: Int) -> Line? {
+  for group in reverse groups_above(name) {
+    span = @span_of(group)
+    if leaves_enough(values, span, promised) { return :around(group, span) }
+  }
+
+  none
+}
+
+// Says which side of the line someone is on.
+pub fn Topic.describe_side(self, line: Line, is_inside: Bool, day: time.Date) -> Text {
+  match line {
+    :from(number) => {
+      side = if is_inside { "{number} or more" } else { "under {number}" }
+      if @kind is :years { "{side} years on {day}" } else { side }
+    }
+    :around(name, _) => if is_inside { json.quote(name) } else { "not {json.quote(name)}" }
+  }
+}
