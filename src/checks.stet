@@ -6,11 +6,21 @@ part of topic
 pub type Line = from(Int) | around(name: Text, span: Cut)
 
 // The values for which the answer is yes.
-pub fn Line.inside(self) -> Cut {
+fn Line.inside(self) -> Cut {
   match self {
     :from(number) => from_upward(number)
     :around(_, span) => span
   }
+}
+
+pub fn Line.has(self, value: Int) -> Bool { @inside().low <= value <= @inside().high }
+
+// Counts those of these sorted values that are on one side.
+pub fn Line.count_side(self, values: [Int], is_inside: Bool) -> Size {
+  proved require values.is_sorted()
+
+  count = headcount(values, @inside())
+  if is_inside { count } else { values.size - count }
 }
 
 // Reads the value in a CHECK. Returns none unless it's one that this topic can be checked for.

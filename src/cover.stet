@@ -5,25 +5,42 @@ part privacy
 import clock
 import cores
 import time
-import ./protocol { Refusal }
+import ./protocol { Question, Refusal }
 import ./setup { Promise }
 import ./staff { Employee, Staff, TopicId }
+import ./topic { Line }
 import ./widening
 
-// Says that on this day, the caller's value on this topic is one of these.
+// An ASK is answered with some values, and a CHECK in either of the other ways.
+pub type Answer = one_of(List<Int>) | side(Line, is_inside: Bool) | withheld
+
+// Says that on this day, the caller's value on this topic fits this answer.
 pub type Fact {
   pub readonly about: TopicId,
   pub readonly day: time.Date,
-  pub readonly values: List<Int>,
+  pub readonly answer: Answer,
 }
-  claim @values.is_sorted()
+  claim if @answer is :one_of(values) { values.is_sorted() }
 
-fn Fact.fits(self, employee: Employee) -> Bool { @values.has(employee.value(@about, @day)) }
+fn Fact.fits(self, employee: Employee) -> Bool {
+  value = employee.value(@about, @day)
+  match @answer {
+    :one_of(values) => values.has(value)
+    :side(line, is_inside) => line.has(value) == is_inside
+    :withheld => true
+  }
+}
 
 // The caller's preview and the adviser's copy both use these words, such as `grade 3 to 5`.
 pub fn Fact.words(self, list: Staff) -> Text {
-  topic = list.topics[@about]
-  "{topic.name} {topic.describe(@values, @day)}"
+  column = list.topics[@about]
+  answer = match @answer {
+    :one_of(values) => column.describe(values, @day)
+    :side(line, is_inside) => column.describe_side(line, is_inside, @day)
+    :withheld => "withheld"
+  }
+
+  "{column.name} {answer}"
 }
 
 // `crowd` is the number of employees who would fit everything, once this fact was released too.
@@ -70,16 +87,16 @@ pub fn Cover.new(take list: Frozen<Staff>, id: Str, promised: Promise) -> Cover?
   Cover { staff: list, promised, caller }
 }
 
-// Works out the answer on a topic, and holds it until the caller approves or declines it.
+// Works out the answer to a question, and holds it until the caller approves or declines it.
 // Returns none if the task is canceled first.
-pub fn Cover.offer(edit self, about: TopicId, day: time.Date) -> Offer? {
+pub fn Cover.offer(edit self, question: Question, day: time.Date) -> Offer? {
   claim if result?.preview is some(preview) {
-    preview.fact.about == about and preview.fact.day == day
+    preview.fact.about == question.about and preview.fact.day == day
   }
 
   claim if result?.preview is some(preview) {
-    widen(@staff, @released, @caller, about, day, @promised) returns _
-      and preview == widen(@staff, @released, @caller, about, day, @promised)
+    preview_for(@staff, @released, @caller, question, day, @promised) returns _
+      and preview == preview_for(@staff, @released, @caller, question, day, @promised)
   }
 
   // The code is six digits, drawn once for this offer from all that there are.
@@ -93,15 +110,15 @@ pub fn Cover.offer(edit self, about: TopicId, day: time.Date) -> Offer? {
   claim @offered == result and @is_like(old self) and @released == old @released
 
   // With a long staff list, this would hold up the other connections.
-  computed = cores.compute(() => @preview(about, day))
+  computed = cores.compute(() => @preview(question, day))
   code = clock.random_id(1_000_000).zero_pad(6)
   @offered = computed.map(preview => Offer { preview, code })
   @offered
 }
 
 // This is a method so that it can assume the claims on Cover, which the closure above can't.
-fn Cover.preview(self, about: TopicId, day: time.Date) -> Preview {
-  widen(@staff, @released, @caller, about, day, @promised)
+fn Cover.preview(self, question: Question, day: time.Date) -> Preview {
+  preview_for(@staff, @released, @caller, question, day, @promised)
 }
 
 // Releases what's on offer, if it's about this topic and has this code.
@@ -142,6 +159,23 @@ pub fn Cover.decline(edit self, about: TopicId) -> Bool {
   true
 }
 
+fn preview_for(
+  list: Staff,
+  released: [Fact],
+  caller: Employee,
+  question: Question,
+  day: time.Date,
+  promised: Promise,
+) -> Preview {
+  proved require list.employees.has(caller) and fits_all(caller, released)
+  proved require crowd_size(list, released) >= promised
+
+  match question.line {
+    none => widen(list, released, caller, question.about, day, promised)
+    some(asked) => pick_side(list, released, caller, question.about, asked, day, promised)
+  }
+}
+
 fn widen(
   list: Staff,
   released: [Fact],
@@ -162,7 +196,8 @@ fn widen(
     list.topics[about].cuts(everyone),
     promised,
   )
-  claim result.fact.values == hers.deduped() and result.crowd == hers.size
+  claim result.fact.answer is :one_of(given) and given == hers.deduped()
+  claim result.crowd == hers.size
 
   values = crowd_values(list, released, about, day)
   cuts = list.topics[about].cuts(values)
@@ -170,9 +205,30 @@ fn widen(
   var group = widening.find_group(values, caller.value(about, day), cuts, promised)
   crowd = group.size
   group.dedup()
-  fact = Fact { about, day, values: group }
+  fact = Fact { about, day, answer: :one_of(group) }
   proof group_is_the_crowd(list, released, caller, fact, everyone, cuts, promised)
   Preview { fact, crowd }
+}
+
+fn pick_side(
+  list: Staff,
+  released: [Fact],
+  caller: Employee,
+  about: TopicId,
+  asked: Line,
+  day: time.Date,
+  promised: Promise,
+) -> Preview {
+  proved require list.employees.has(caller) and fits_all(caller, released)
+  proved require crowd_size(list, released) >= promised
+
+  values = crowd_values(list, released, about, day)
+  line = list.topics[about].place_line(asked, values, promised)
+    else return Preview { fact: Fact { about, day, answer: :withheld }, crowd: values.size }
+
+  is_inside = line.has(caller.value(about, day))
+  fact = Fact { about, day, answer: :side(line, is_inside) }
+  Preview { fact, crowd: line.count_side(values, is_inside) }
 }
 
 // Returns the values of everyone who fits what's been released, in order.
@@ -196,8 +252,16 @@ spec fn value_of(employee: Employee, about: TopicId, day: time.Date) -> Int {
   if about < employee.cells.size { employee.value(about, day) } else { 0 }
 }
 
+spec fn allows(answer: Answer, value: Int) -> Bool {
+  match answer {
+    :one_of(values) => values.has(value)
+    :side(line, is_inside) => line.has(value) == is_inside
+    :withheld => true
+  }
+}
+
 spec fn fits(employee: Employee, fact: Fact) -> Bool {
-  fact.values.has(value_of(employee, fact.about, fact.day))
+  allows(fact.answer, value_of(employee, fact.about, fact.day))
 }
 
 spec fn fits_all(employee: Employee, facts: [Fact]) -> Bool {
@@ -239,7 +303,7 @@ proof fn group_is_the_crowd(
 
   require list.employees.has(caller) and fits_all(caller, released)
   require crowd_size(list, released) >= promised and is_permutation(values, listed)
-  require every value: Int { fact.values.has(value) == group.has(value) }
+  require every value: Int { allows(fact.answer, value) == group.has(value) }
 
   claim fits(caller, fact) and group.size >= promised
   claim group.size == crowd_size(list, released + [fact])
@@ -247,8 +311,8 @@ proof fn group_is_the_crowd(
   listed_values_count(list.employees, released, caller, fact.about, fact.day)
   widening.group_hides_caller(values, own, cuts, promised)
   widening.group_is_whole(values, own, cuts, promised)
-  count_same(values, value => group.has(value), value => fact.values.has(value))
-  permutation_filter(values, listed, value => fact.values.has(value))
+  count_same(values, value => group.has(value), value => allows(fact.answer, value))
+  permutation_filter(values, listed, value => allows(fact.answer, value))
   fact_counts_values(list.employees, released, fact)
 }
 
@@ -268,7 +332,7 @@ proof fn listed_values_count(
 proof fn fact_counts_values(employees: [Employee], released: [Fact], fact: Fact) {
   claim employees.count(each => fits_all(each, released + [fact]))
     == listed_values(employees, released, fact.about, fact.day)
-      .count(value => fact.values.has(value))
+      .count(value => allows(fact.answer, value))
 
   if employees.size > 0 {
     fact_counts_values(employees[..employees.size - 1], released, fact)

@@ -13,7 +13,7 @@ table Office | path: Str {
 }
 
 type Small = Int where 0 <= it <= 5
-type Question = office | grade | service
+type Subject = office | grade | service
 
 fn today() -> time.Date { plain_model.date("2027-01-08") }
 
@@ -25,30 +25,39 @@ fn staff_of(people: [Person]) -> Frozen<Staff> {
   Frozen.of(staff.parse(plain_model.staff_file(people)) catch _ { panic("that's a staff list") })
 }
 
-data Step { question: Question, is_approved: Bool, day: time.Date }
+// It's a check if it has a value.
+data Step { subject: Subject, value: Text? = none, is_approved: Bool, day: time.Date }
 
-fn asked_today(steps: [(Question, Bool)]) -> List<Step> {
-  steps.map(((question, is_approved)) => Step { question, is_approved, day: today() })
+fn asked_today(steps: [(Subject, Bool)]) -> List<Step> {
+  steps.map(((subject, is_approved)) => Step { subject, is_approved, day: today() })
 }
 
 // Has this person approve or decline each question, and returns what the adviser is told.
 fn call(people: [Person], id: Int, promised: Promise, steps: [Step]) -> List<Text> {
   list = staff_of(people)
   var caller = Cover.new(list, "{id}", promised) else panic("she's listed"), told = List<Text>()
-  for Step { question, is_approved, day } in steps {
-    Offer { preview, code } = caller.offer(Int(question), day) else panic("nothing cancels this")
+  for Step { subject, value, is_approved, day } in steps {
+    about = Int(subject)
+    line = value.map(text => list.topics[about].read_line(text) else panic("that's a value"))
+    Offer { preview, code } =
+      caller.offer(Question { about, line }, day) else panic("nothing cancels this")
     words = preview.fact.words(list)
-    expect words.starts_with("{question.name} ")
-    expect question is not :service or words.ends_with(" on {day}")
+    if value is some(text) {
+      expect words == plain_model.answer_check(people, id, told, subject.name, text, day, promised)
+    } else {
+      expect words.starts_with("{subject.name} ") and not words.ends_with(" withheld")
+      expect subject is not :service or words.ends_with(" on {day}")
+    }
+
     expect is_true_of(people[id], words)
     expect preview.crowd == count_fitting(people, told + [words])
     expect preview.crowd >= promised
 
     if is_approved {
-      expect caller.approve(Int(question), code).fact.words(list) == words
+      expect caller.approve(about, code).fact.words(list) == words
       told.push(words)
     } else {
-      expect caller.decline(Int(question))
+      expect caller.decline(about)
     }
   }
 
@@ -67,7 +76,7 @@ fn check_every_caller(people: [Person], promised: Promise, steps: [Step]) {
 test "facts are true, fit the crowd that was shown, and single nobody out" (
   rows: List<(Office, Small, Small)>,
   extra: Small,
-  steps: [(Question, Bool); 4],
+  steps: [(Subject, Bool); 4],
 ) {
   people = rows.map(((office, grade, years)) => person(office, grade, years))
   promised: Promise = 2 + extra
@@ -95,15 +104,35 @@ test "the same holds in a firm that's large enough for three answers to narrow t
 
 test "the same holds for awkward names, numbers and dates" (
   seed: u64,
-  answers: [(Question, Bool); 4],
+  answers: [(Subject, Bool); 4],
 ) {
   var rng = random.new(seed)
   promised: Promise = 2 + rng.below(3)
   people = plain_model.awkward_firm(edit rng, promised + rng.below(24))
-  steps = answers.map(((question, is_approved)) => Step {
-    question,
+  steps = answers.map(((subject, is_approved)) => Step {
+    subject,
     is_approved,
     day: plain_model.awkward_day(edit rng, 2027 + rng.below(2)),
+  })
+
+  check_every_caller(people, promised, steps)
+}
+
+test "the same holds when checks are mixed in, and their lines fall where a plain model says" (
+  seed: u64,
+) {
+  var rng = random.new(seed)
+  promised: Promise = 2 + rng.below(3)
+  people = plain_model.awkward_firm(edit rng, promised + rng.below(24))
+  steps = List.filled_by(7, _ => {
+    subject = Subject.all[rng.below(3)]
+    value = plain_model.value_to_check(people, subject.name, u8(rng.below(256)))
+    Step {
+      subject,
+      value: if rng.below(5) > 0 { value } else { none },
+      is_approved: rng.below(3) > 0,
+      day: plain_model.awkward_day(edit rng, 2027 + rng.below(2)),
+    }
   })
 
   check_every_caller(people, promised, steps)
@@ -130,13 +159,13 @@ test "only the preview that's on offer can be approved, and only once" {
   var caller = Cover.new(staff_of(four_people()), "0", 2) else panic("she's listed")
   expect caller.approve(0, none) fails Refusal.not_asked
 
-  declined_code = caller.offer(0, today())?.code
+  declined_code = caller.offer(Question { about: 0 }, today())?.code
   expect caller.approve(1, declined_code) fails Refusal.not_asked
   expect not caller.decline(1)
   expect caller.decline(0)
   expect caller.approve(0, declined_code) fails Refusal.not_asked
 
-  code = caller.offer(0, today())?.code
+  code = caller.offer(Question { about: 0 }, today())?.code
   expect caller.approve(0, code).fact.about == 0
   expect caller.approve(0, code) fails Refusal.not_asked
   expect not caller.decline(0)

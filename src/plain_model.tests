@@ -25,8 +25,10 @@ pub fn count_fitting(people: [Person], facts: [Text]) -> Int {
 
 pub fn is_true_of(person: Person, words: Str) -> Bool {
   match words.cut(' ') {
-    ("office", some(names)) =>
-      read_names(names).any(name => "{person.office}/".starts_with("{name}/"))
+    ("office" | "grade" | "service", some("withheld")) => true
+    ("office", some(names)) if names.strip_prefix("not ") is some(name) =>
+      not is_true_of(person, "office {name}")
+    ("office", some(names)) => read_names(names).any(name => works_in(person, name))
     ("grade", some(range)) => is_in_range(person.grade, range)
     ("service", some(answer)) => {
       (range, day) = answer.cut_text(" years on ")
@@ -36,8 +38,14 @@ pub fn is_true_of(person: Person, words: Str) -> Bool {
   }
 }
 
+fn works_in(person: Person, name: Str) -> Bool { "{person.office}/".starts_with("{name}/") }
+
+fn number(text: Str) -> Int { text.to_int() else panic("not a number") }
+
 fn is_in_range(value: Int, range: Str) -> Bool {
-  match range.split_text(" to ").map(end => end.to_int() else panic("not a number")) {
+  if range.strip_suffix(" or more") is some(least) { return value >= number(least) }
+  if range.strip_prefix("under ") is some(limit) { return value < number(limit) }
+  match range.split_text(" to ").map(end => number(end)) {
     [exact] => value == exact
     [low, high] if low < high => low <= value <= high
     else => panic("not a range")
@@ -75,6 +83,72 @@ fn count_anniversaries(start: time.Date, day: time.Date) -> Int {
   }
 
   count
+}
+
+// ## Answering a check
+
+// Returns the fact that this person is offered for `CHECK topic value`, once `facts` are released.
+pub fn answer_check(
+  people: [Person],
+  id: Int,
+  facts: [Text],
+  topic: Str,
+  value: Str,
+  day: time.Date,
+  promised: Int,
+) -> Text {
+  crowd = people.filter(person => facts.all(words => is_true_of(person, words)))
+  for tried, line in [copy value] + other_lines(crowd, topic, value, day) {
+    (yes, no) = sides(topic, line, day)
+    count = count_fitting(crowd, [yes])
+    smaller = min(count, crowd.size - count)
+    if smaller >= promised or (tried == 0 and smaller == 0) {
+      return if is_true_of(people[id], yes) { yes } else { no }
+    }
+  }
+
+  "{topic} withheld"
+}
+
+// Where a line might move to, nearest first.
+fn other_lines(crowd: [Person], topic: Str, value: Str, day: time.Date) -> List<Text> {
+  if topic == "office" {
+    parts = value.split('/').list()
+    return List.filled_by(parts.size - 1, dropped => parts[..parts.size - 1 - dropped].join("/"))
+  }
+
+  // Nobody changes sides except as the line reaches her value, or passes it.
+  values = crowd.map(person => if topic == "grade" {
+    person.grade
+  } else {
+    count_anniversaries(person.start, day)
+  })
+
+  lines = values + values.filter_map(each => each.checked_add(1))
+  asked = i128(number(value))
+  lines.sorted_by(line => max(i128(line) - asked, asked - i128(line))).map(line => "{line}")
+}
+
+fn sides(topic: Str, line: Str, day: time.Date) -> (Text, Text) {
+  if topic == "office" {
+    quoted = `"` + line.replace(`\`, `\\`).replace(`"`, `\"`) + `"`
+    return ("office {quoted}", "office not {quoted}")
+  }
+
+  ending = if topic == "service" { " years on {day}" } else { "" }
+  ("{topic} {line} or more{ending}", "{topic} under {line}{ending}")
+}
+
+// Returns one of the values that this firm can be checked for. Most are near somebody's own.
+pub fn value_to_check(people: [Person], topic: Str, choice: u8) -> Text {
+  person = people[Int(choice) % people.size]
+  shift = Int(choice) / people.size % 3
+  parts = person.office.split('/').list()
+  match topic {
+    "office" => parts[..max(parts.size - shift, 1)].join("/")
+    "grade" => "{person.grade.checked_add(shift - 1) else 0}"
+    else => "{Int(choice) % 7 - 1}"
+  }
 }
 
 // ## Awkward firms

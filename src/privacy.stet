@@ -6,7 +6,7 @@ import ./protocol { Command }
 import ./session { Signal }
 
 // The two things that reach a caller's cover: the adviser's questions, and her own commands.
-pub type Input = question(TopicId, time.Date) | command(Command, is_in_call: Bool)
+pub type Input = question(Question, time.Date) | command(Command, is_in_call: Bool)
 
 type Outcome = passed_on(Signal) | refused(Refusal)
 
@@ -41,9 +41,10 @@ pub fn two_calls_look_alike(
     invariant are_in_step(hers, others)
 
     match input {
-      :question(about, day) => {
+      :question(question, day) => {
+        about = question.about
         if about >= hers.staff.topics.size { continue }  // No command can name such a topic.
-        if hers.offer(about, day) is none or others.offer(about, day) is none {
+        if hers.offer(question, day) is none or others.offer(question, day) is none {
           return proof_only(true)  // The connection was canceled.
         }
 

@@ -1,5 +1,6 @@
 // The commands that a client may send once it has signed in, and the reasons to refuse one.
 import ./staff { Staff, TopicId }
+import ./topic { Line }
 
 pub const max_line_size = 4096
 
@@ -31,6 +32,9 @@ fn has_word(text: [u8], word: [u8]) -> Bool {
 
   false
 }
+
+// A CHECK has the line that it asks for, and an ASK has none.
+pub data Question { about: TopicId, line: Line? = none }
 
 pub type Command =
   | say(Speech)

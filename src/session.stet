@@ -3,7 +3,7 @@
 import time
 import server/listener { Connection }
 import ./cover { Approved, Cover, Offer }
-import ./protocol { Command, Refusal, Speech }
+import ./protocol { Command, Question, Refusal, Speech }
 import ./staff { Staff, TopicId }
 import ./switchboard { Handset, Switchboard }
 
@@ -33,7 +33,7 @@ pub fn serve_caller(edit connection: Connection, take caller: Cover, list: Staff
         :waiting => connection.send("WAITING\n")
         :connected(adviser) => connection.send("CONNECTED {adviser}\n")
         :said(speech) => connection.send("SAID {speech.text}\n")
-        :asked(about) => send_preview(edit connection, edit caller, about, list)
+        :asked(about) => send_preview(edit connection, edit caller, Question { about }, list)
         :released(_) | :declined(_) => panic("only an adviser is sent answers")
         :ended => return connection.send("ENDED\n")
       }
@@ -48,7 +48,7 @@ pub fn serve_caller(edit connection: Connection, take caller: Cover, list: Staff
   }
 }
 
-fn send_preview(edit connection: Connection, edit caller: Cover, about: TopicId, list: Staff) {
+fn send_preview(edit connection: Connection, edit caller: Cover, question: Question, list: Staff) {
   // What's put on offer is sent to the caller, with its crowd and its code.
   claim if succeeds {
     any Cover.offer(_, _, _) returned offered {
@@ -60,7 +60,7 @@ fn send_preview(edit connection: Connection, edit caller: Cover, about: TopicId,
   claim never uses Log except [Connection.send]
   claim if fails { Cover.offer returned none or Connection.send failed _ }
 
-  offer = caller.offer(about, time.date(Clock.now())) else fail listener.EndReason.aborted
+  offer = caller.offer(question, time.date(Clock.now())) else fail listener.EndReason.aborted
   connection.send(preview_line(offer, list))
 }
 

@@ -29,7 +29,7 @@ fn fact_of(caller: Int, about: TopicId) -> Approved {
   rows = List.filled_by(6, id => "{id},{id % 3},{id % 3},{id % 3}\n").join("")
   list = staff.parse("id,a,b,c\n{rows}") catch _ { panic("that's a staff list") }
   var hers = cover.Cover.new(Frozen.of(list), "{caller}", 2) else panic("she's listed")
-  code = hers.offer(about, time.date(Moment.epoch()))?.code
+  code = hers.offer(protocol.Question { about }, time.date(Moment.epoch()))?.code
   hers.approve(about, code) catch _ { panic("it's on offer") }
 }
 
