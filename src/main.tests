@@ -545,6 +545,161 @@ test "only the code that came with the open preview releases its fact" (rounds: 
   })
 }
 
+// ## Checks
+
+// Runs `scenario` on the demo's files, on 2027-01-09, once Pat has signed in.
+fn with_pat(scenario: fn()) {
+  with_demo(() => {
+    set_time("2027-01-09T12:00:00Z")
+    expect send("pat", "ADVISE {token("pat")}") == welcome
+    scenario()
+  })
+}
+
+// Pat takes a new call from this employee, and hangs up after `scenario`.
+fn in_call(id: Str, scenario: fn()) {
+  expect call(id) == "WAITING\n"
+  expect send("pat", "NEXT") == "OK\nCONNECTED\n" and receive(id) == "CONNECTED pat\n"
+  scenario()
+  expect send("pat", "HANGUP") == "OK\nENDED\n" and receive(id) == "ENDED\n"
+  close(id)
+}
+
+// Pat sends a question, and this returns what the caller is shown.
+fn put(id: Str, question: Str) -> Screen {
+  expect send("pat", question) == "OK\n"
+  screen = read_screen(receive(id))
+  expect receive("pat") == ""
+  screen
+}
+
+// The caller is shown this crowd and fact, and approves. Pat is then told just the fact.
+fn expect_release(id: Str, question: Str, crowd: Int, fact: Str) {
+  screen = put(id, question)
+  expect screen.text == "PREVIEW {crowd} {fact}"
+  expect approve(id, "pat", fact.cut(' ').0, screen.code) == "FACT {fact}\n"
+}
+
+test "a check says only which side of its line the caller is on" with scenarios {
+  with_pat(() => {
+    in_call("ann", () => {
+      expect_release("ann", "CHECK service 5", 10, "service 5 or more years on 2027-01-09")
+      expect put("ann", "CHECK office North").text == `PREVIEW 7 office "North"`
+    })
+
+    in_call("ida", () => {
+      expect put("ida", "CHECK office North").text == `PREVIEW 6 office not "North"`
+      expect send("ida", "DECLINE office") == "OK\n" and receive("pat") == "DECLINED office\n"
+      expect put("ida", "CHECK service 5").text == "PREVIEW 4 service under 5 years on 2027-01-09"
+    })
+  })
+}
+
+test "a line that would leave too few on one side moves for everyone" with scenarios {
+  with_pat(() => {
+    for (id, question, preview) in [
+      ("ann", "CHECK grade 9", "11 grade under 7"),
+      ("hal", "CHECK grade 9", "3 grade 7 or more"),
+      ("lee", "CHECK service 2", "4 service under 5 years on 2027-01-09"),
+      ("ann", "CHECK service 2", "10 service 5 or more years on 2027-01-09"),
+      ("ann", "CHECK office North/York", `8 office "North"`),
+      ("ida", "CHECK office North/York", `6 office not "North"`),
+    ] {
+      in_call(id, () => { expect put(id, question).text == "PREVIEW {preview}" })
+    }
+  })
+}
+
+test "a withheld answer is previewed and approved like any other" with scenarios {
+  with_pat(() => in_call("cal", () => {
+    expect_release("cal", "CHECK office North/York", 8, `office "North"`)
+    expect_release("cal", "CHECK office North/Leeds", 8, "office withheld")
+  }))
+}
+
+test "a line stays where it was asked if the whole crowd is on one side" with scenarios {
+  with_pat(() => in_call("ann", () => {
+    expect_release("ann", "CHECK grade 20", 14, "grade under 20")
+    expect_release("ann", "CHECK grade -5", 14, "grade -5 or more")
+    expect_release("ann", "CHECK grade 4", 5, "grade under 4")
+    expect put("ann", "CHECK office North").text == "PREVIEW 5 office withheld"
+  }))
+}
+
+test "a topic can be checked before and after its ASK" with scenarios {
+  with_pat(() => in_call("bea", () => {
+    expect_release("bea", "CHECK grade 4", 9, "grade 4 or more")
+    expect_release("bea", "ASK office", 5, `office "North"`)
+    expect_release("bea", "ASK grade", 5, "grade 4 to 9")
+    expect_release("bea", "CHECK grade 6", 5, "grade withheld")
+    expect_release("bea", "CHECK grade 4", 5, "grade 4 or more")
+    expect send("pat", "ASK grade") == "ERROR already-answered\n"
+  }))
+}
+
+test "a withheld answer doesn't use up its topic" with scenarios {
+  with_pat(() => in_call("cal", () => {
+    expect_release("cal", "CHECK office North", 8, `office "North"`)
+    expect_release("cal", "CHECK office North/Leeds", 8, "office withheld")
+    expect_release("cal", "ASK office", 8, `office "North"`)
+  }))
+}
+
+test "an open check holds up other questions, and a declined one changes nothing" with scenarios {
+  with_pat(() => in_call("fay", () => {
+    expect put("fay", "CHECK grade 6").text == "PREVIEW 5 grade 6 or more"
+    expect send("pat", "ASK office") == "ERROR question-open\n"
+    expect send("pat", "CHECK grade 4") == "ERROR question-open\n"
+    expect send("pat", "CHECK grade four") == "ERROR bad-value\n"
+    expect send("fay", "APPROVE grade") == "ERROR wrong-code\n"
+    expect send("fay", "DECLINE grade") == "OK\n" and receive("pat") == "DECLINED grade\n"
+    expect put("fay", "ASK office").text == `PREVIEW 8 office "North"`
+    expect send("pat", "CHECK grade 4") == "ERROR question-open\n"
+  }))
+}
+
+test "a check's value is judged by the whole staff list, and not by the crowd" with scenarios {
+  with_pat(() => in_call("ann", () => {
+    expect send("pat", "CHECK grade") == "ERROR bad-command\n"
+    expect send("pat", "CHECK height 4") == "ERROR no-such-topic\n"
+    for rest in [
+      "grade four",
+      "grade 99999999999999999999",
+      "service 1.5",
+      "office York",
+      "office north",
+      "office North/",
+      `office "North"`,
+    ] {
+      expect send("pat", "CHECK {rest}") == "ERROR bad-value\n"
+    }
+
+    expect receive("ann") == ""
+    expect send("ann", "CHECK grade 4") == "ERROR bad-command\n"
+    expect send("ann", "CHECK grade four") == "ERROR bad-value\n"
+
+    expect_release("ann", "ASK office", 8, `office "North"`)
+    expect put("ann", "CHECK office South/Kew").text == `PREVIEW 8 office not "South/Kew"`
+  }))
+}
+
+test "bad-value comes before no-call" with scenarios {
+  with_pat(() => {
+    expect send("pat", "CHECK grade four") == "ERROR bad-value\n"
+    expect send("pat", "CHECK grade 4") == "ERROR no-call\n"
+  })
+}
+
+// Dev, one of the three, reaches four years on 2027-01-09.
+test "a check on years keeps the crowd of its own day once midnight has passed" with scenarios {
+  with_pat(() => in_call("ida", () => {
+    set_time("2027-01-08T23:58:00Z")
+    expect_release("ida", "CHECK service 4", 3, "service under 4 years on 2027-01-08")
+    wait(2m)
+    expect_release("ida", "CHECK service 4", 3, "service withheld")
+  }))
+}
+
 // ## Anonymity
 
 // Holds a whole call, and returns every byte of it that reached the adviser.

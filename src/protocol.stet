@@ -40,7 +40,7 @@ pub type Command =
   | say(Speech)
   | hang_up
   | next
-  | ask(TopicId)
+  | ask(Question)
   // The code is whatever follows the topic, exactly as it was sent.
   | approve(TopicId, code: Text?)
   | decline(TopicId)
@@ -54,6 +54,7 @@ pub table Refusal  | word: Str {
   busy             | "busy"
   backlog          | "backlog"
   no_such_topic    | "no-such-topic"
+  bad_value        | "bad-value"
   question_open    | "question-open"
   already_answered | "already-answered"
   not_asked        | "not-asked"
@@ -70,7 +71,8 @@ pub fn parse(line: [u8], list: Staff) -> Command fails Refusal {
     ("SAY", some(message)) => :say(Speech.new(message))
     ("HANGUP", none) => :hang_up
     ("NEXT", none) => :next
-    ("ASK", some(name)) => :ask(parse_topic(name, list))
+    ("ASK", some(name)) => :ask(Question { about: parse_topic(name, list) })
+    ("CHECK", some(rest)) => :ask(parse_check(rest, list))
     ("APPROVE", some(rest)) => {
       (name, code) = rest.cut(' ')
       :approve(parse_topic(name, list), code)
@@ -78,6 +80,14 @@ pub fn parse(line: [u8], list: Staff) -> Command fails Refusal {
     ("DECLINE", some(name)) => :decline(parse_topic(name, list))
     else => fail Refusal.bad_command
   }
+}
+
+fn parse_check(text: Str, list: Staff) -> Question {
+  (name, some(value)) = text.cut(' ') else fail Refusal.bad_command
+  if value.is_empty() { fail Refusal.bad_command }
+  about = parse_topic(name, list)
+  line = list.topics[about].read_line(value) else fail Refusal.bad_value
+  Question { about, line }
 }
 
 fn parse_topic(name: Str, list: Staff) -> TopicId {

@@ -21,12 +21,16 @@ expect read(
   each("", "SAY", "say hi", "NEXT please", "CALL again", "APPROVE")
 ) fails Refusal.bad_command
 
-expect read("ASK grade") == :ask(1)
+expect read("ASK grade") == :ask(Question { about: 1 })
+expect read("CHECK grade -5") == :ask(Question { about: 1, line: :from(-5) })
 expect read("APPROVE office 048213") == :approve(0, "048213")
 expect read("APPROVE office grade") == :approve(0, "grade")
 expect read("APPROVE office") == :approve(0, none)
 expect read("DECLINE office") == :decline(0)
 
+expect read(each("CHECK", "CHECK grade", "CHECK grade ", "CHECK id")) fails Refusal.bad_command
+expect read(each("CHECK grade  4", "CHECK grade 4 5", "CHECK office Kew")) fails Refusal.bad_value
+
 expect read(
-  each("ASK id", "ASK ", "APPROVE id 048213", "DECLINE office 048213")
+  each("CHECK id 4", "ASK id", "ASK ", "APPROVE id 048213", "DECLINE office 048213")
 ) fails Refusal.no_such_topic

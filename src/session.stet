@@ -33,7 +33,7 @@ pub fn serve_caller(edit connection: Connection, take caller: Cover, list: Staff
         :waiting => connection.send("WAITING\n")
         :connected(adviser) => connection.send("CONNECTED {adviser}\n")
         :said(speech) => connection.send("SAID {speech.text}\n")
-        :asked(about) => send_preview(edit connection, edit caller, Question { about }, list)
+        :asked(question) => send_preview(edit connection, edit caller, question, list)
         :released(_) | :declined(_) => panic("only an adviser is sent answers")
         :ended => return connection.send("ENDED\n")
       }
@@ -136,7 +136,7 @@ fn obey_adviser(command: Command, handset: Handset) {
     :say(speech) => handset.say(speech)
     :hang_up => handset.hang_up()
     :next => handset.wait_for_call()
-    :ask(about) => handset.ask(about)
+    :ask(question) => handset.ask(question)
     :approve(_, _) | :decline(_) => fail Refusal.bad_command
   }
 }

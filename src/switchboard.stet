@@ -3,7 +3,7 @@
 import shared_state { KeyQueue, SharedState, Table, Tx, Visitor }
 import tasks
 import ./cover { Approved }
-import ./protocol { Refusal, Speech }
+import ./protocol { Question, Refusal, Speech }
 import ./staff { TopicId }
 
 // Beyond this, the speaker is refused. Dropping the listener would let a caller cut off an adviser.
@@ -14,7 +14,7 @@ pub type Event =
   | waiting
   | connected(adviser: Text)
   | said(Speech)
-  | asked(TopicId)
+  | asked(Question)
   | released(Approved)
   | declined(TopicId)
   | ended
@@ -30,7 +30,7 @@ data Line {
   inbox: List<Event> = [],
   // The rest is for a caller's line, and lasts as long as her call.
   has_question: Bool = false,
-  answered: List<TopicId> = [],
+  answered: List<TopicId> = [],   // the topics whose ASK she has approved
   taken_unacknowledged: Int = 0,  // events taken with a question open, since she last spoke
 }
 
@@ -112,18 +112,19 @@ fn Board.say(edit self, edit tx: Tx, id: LineId, speech: Speech) {
 }
 
 // One question is open at a time, since each answer depends on those before it.
-fn Board.ask(edit self, edit tx: Tx, adviser: LineId, about: TopicId) {
+fn Board.ask(edit self, edit tx: Tx, adviser: LineId, question: Question) {
   caller = @partner_of(adviser)
   edit line = @lines.at_to_edit(caller)
   if line.has_question { fail Refusal.question_open }
-  if line.answered.has(about) { fail Refusal.already_answered }
+  if question.line is none and line.answered.has(question.about) { fail Refusal.already_answered }
   line.has_question = true
-  @tell(edit tx, caller, :asked(about))
+  @tell(edit tx, caller, :asked(question))
 }
 
 fn Board.release(edit self, edit tx: Tx, caller: LineId, approved: Approved) {
   @close_question(edit tx, caller, :released(approved))
-  @lines.at_to_edit(caller).answered.push(approved.fact.about)
+  fact = approved.fact
+  if fact.answer is :one_of(_) { @lines.at_to_edit(caller).answered.push(fact.about) }
 }
 
 fn Board.close_question(edit self, edit tx: Tx, caller: LineId, take outcome: Event) {
@@ -183,8 +184,8 @@ pub fn Handset.say(self, speech: Speech) {
   shared_state.change(Switchboard, (board, tx) => board.say(edit tx, @id, speech))
 }
 
-pub fn Handset.ask(self, about: TopicId) {
-  shared_state.change(Switchboard, (board, tx) => board.ask(edit tx, @id, about))
+pub fn Handset.ask(self, question: Question) {
+  shared_state.change(Switchboard, (board, tx) => board.ask(edit tx, @id, question))
 }
 
 pub fn Handset.release(self, approved: Approved) {

@@ -12,6 +12,7 @@ type Step =
   | say(Client)
   | flood(Client)
   | ask(Adviser, Subject)
+  | check(Adviser, Subject)
   | approve(Caller)
   | decline(Caller)
   | hang_up(Client)
@@ -24,13 +25,17 @@ fn role_of(client: Client) -> Role {
 
 fn speech_of(client: Client) -> Speech { Speech.new("{client}") }
 
-// No two callers have the same fact, so one that reaches the wrong adviser is noticed.
-fn fact_of(caller: Int, about: TopicId) -> Approved {
+fn question_of(about: TopicId, is_check: Bool) -> Question {
+  Question { about, line: if is_check { :from(1) } else { none } }
+}
+
+// No two callers have the same answer to an ASK, so one that reaches the wrong adviser is noticed.
+fn fact_of(caller: Int, question: Question) -> Approved {
   rows = List.filled_by(6, id => "{id},{id % 3},{id % 3},{id % 3}\n").join("")
   list = staff.parse("id,a,b,c\n{rows}") catch _ { panic("that's a staff list") }
   var hers = cover.Cover.new(Frozen.of(list), "{caller}", 2) else panic("she's listed")
-  code = hers.offer(protocol.Question { about }, time.date(Moment.epoch()))?.code
-  hers.approve(about, code) catch _ { panic("it's on offer") }
+  code = hers.offer(question, time.date(Moment.epoch()))?.code
+  hers.approve(question.about, code) catch _ { panic("it's on offer") }
 }
 
 // ## A plain version of the switchboard, with one queue for everybody
@@ -38,8 +43,8 @@ fn fact_of(caller: Int, about: TopicId) -> Approved {
 data Call {
   caller: Int,
   adviser: Int,
-  question: TopicId? = none,
-  answered: List<TopicId> = [],
+  question: Question? = none,
+  answered: List<Question> = [],
   callers_backlog: Int = 0,  // this is only used while a question is open
 }
 
@@ -78,29 +83,29 @@ fn Model.say(edit self, client: Client) {
   call.callers_backlog = if is_counted { backlog + 1 } else { @unread[call.caller].size }
 }
 
-fn Model.ask(edit self, adviser: Client, about: TopicId) {
+fn Model.ask(edit self, adviser: Client, question: Question) {
   at = @find_call(adviser)
   edit call = @calls[at]
   if call.question is not none { fail Refusal.question_open }
-  if call.answered.has(about) { fail Refusal.already_answered }
-  call.question = about
-  @unread[call.caller].push(:asked(about))
+  if call.answered.has(question) { fail Refusal.already_answered }
+  call.question = question
+  @unread[call.caller].push(:asked(question))
   call.callers_backlog = @unread[call.caller].size
 }
 
-fn Model.answer(edit self, caller: Client, about: TopicId, is_approved: Bool) {
+fn Model.answer(edit self, caller: Client, question: Question, is_approved: Bool) {
   at = @find_call(caller)
   edit call = @calls[at]
   call.question = none
-  if is_approved { call.answered.push(about) }
+  if is_approved and question.line is none { call.answered.push(question) }
   @unread[call.adviser].push(
-    if is_approved { :released(fact_of(caller, about)) } else { :declined(about) }
+    if is_approved { :released(fact_of(caller, question)) } else { :declined(question.about) }
   )
 }
 
 // Her cover only lets a caller answer the open question, though her call may just have ended.
-fn Model.answerable(self, caller: Client) -> TopicId? {
-  call = @calls.first_where(each => each.has(caller)) else return 0
+fn Model.answerable(self, caller: Client) -> Question? {
+  call = @calls.first_where(each => each.has(caller)) else return Question { about: 0 }
   call.question
 }
 
@@ -132,15 +137,18 @@ fn check_against_model(steps: [Step]) {
         expect refusal_of(() => board.say(edit tx, ids[client], speech_of(client)))
           == refusal_of(() => model.say(client))
       }
-      :ask(adviser, about) => expect refusal_of(() => board.ask(edit tx, ids[adviser], about))
-        == refusal_of(() => model.ask(adviser, about))
-      :approve(caller) => if model.answerable(caller) is some(about) {
-        expect refusal_of(() => board.release(edit tx, ids[caller], fact_of(caller, about)))
-          == refusal_of(() => model.answer(caller, about, is_approved: true))
+      :ask(adviser, about) | :check(adviser, about) => {
+        question = question_of(about, is_check: step is :check(_, _))
+        expect refusal_of(() => board.ask(edit tx, ids[adviser], question))
+          == refusal_of(() => model.ask(adviser, question))
       }
-      :decline(caller) => if model.answerable(caller) is some(about) {
-        expect refusal_of(() => board.close_question(edit tx, ids[caller], :declined(about)))
-          == refusal_of(() => model.answer(caller, about, is_approved: false))
+      :approve(caller) => if model.answerable(caller) is some(open) {
+        expect refusal_of(() => board.release(edit tx, ids[caller], fact_of(caller, open)))
+          == refusal_of(() => model.answer(caller, open, is_approved: true))
+      }
+      :decline(caller) => if model.answerable(caller) is some(open) {
+        expect refusal_of(() => board.close_question(edit tx, ids[caller], :declined(open.about)))
+          == refusal_of(() => model.answer(caller, open, is_approved: false))
       }
       :hang_up(client) => expect refusal_of(() => board.hang_up(edit tx, ids[client]))
         == refusal_of(() => model.hang_up(client))
@@ -170,7 +178,7 @@ test "everyone hears, and is refused, just what a plain model says" (steps: List
 // Generated lists are mostly too short for a call to reach its second question.
 test "the same holds over a long day, when calls seldom end" (seed: u64) {
   var rng = random.new(seed)
-  check_against_model(List.filled_by(300, _ => match rng.below(20) {
+  check_against_model(List.filled_by(300, _ => match rng.below(23) {
     0..=2 => Step.wait_for_call(rng.below(5))
     3..=4 => :say(rng.below(5))
     5..=6 => :flood(rng.below(5))
@@ -179,6 +187,7 @@ test "the same holds over a long day, when calls seldom end" (seed: u64) {
     13..=14 => :decline(rng.below(3))
     15 => :hang_up(rng.below(5))
     16 => :reconnect(rng.below(5))
+    17..=19 => :check(3 + rng.below(2), rng.below(3))
     else => :read(rng.below(5))
   }))
 }
