@@ -690,6 +690,28 @@ test "bad-value comes before no-call" with scenarios {
   })
 }
 
+test "checks that are made at once each narrow only their own call's crowd" with scenarios {
+  with_demo(() => {
+    calls = [("ann", "pat"), ("bea", "quin"), ("ida", "ros")]
+    for (id, adviser) in calls { connect(id, adviser) }
+    heard = simulate(only: [], () => tasks.map(calls, ((id, adviser)) => {
+      [("office", "North"), ("grade", "4")]
+        .map(((topic, value)) => {
+          expect send(adviser, "CHECK {topic} {value}") == "OK\n"
+          screen = read_screen(receive(id))
+          "{screen.text.words().list()[1]} {approve(id, adviser, topic, screen.code)}"
+        })
+        .join("")
+    }))
+
+    expect heard == [
+      "8 FACT office \"North\"\n3 FACT grade under 4\n",
+      "8 FACT office \"North\"\n5 FACT grade 4 or more\n",
+      "6 FACT office not \"North\"\n6 FACT grade withheld\n",
+    ]
+  })
+}
+
 // Dev, one of the three, reaches four years on 2027-01-09.
 test "a check on years keeps the crowd of its own day once midnight has passed" with scenarios {
   with_pat(() => in_call("ida", () => {
@@ -742,11 +764,16 @@ test "a caller's earlier and concurrent calls leave no trace in her next" with s
 
 type Subject = office | grade | service | id
 
-type Move = question(Subject, is_approved: Bool) | from_adviser(Utterance) | from_caller(Utterance)
+type Move =
+  | question(Subject, is_approved: Bool)
+  | check(Subject, choice: u8, is_approved: Bool)
+  | from_adviser(Utterance)
+  | from_caller(Utterance)
 
 type Utterance =
   | say
   | ask(Subject)
+  | check(Subject, choice: u8)
   | approve(Subject)
   | guess(Subject)
   | decline(Subject)
@@ -755,10 +782,12 @@ type Utterance =
 
 type Ending = caller_hangs_up | caller_is_cut_off | adviser_hangs_up
 
-fn line_of(utterance: Utterance, code: Str) -> Text {
+fn line_of(utterance: Utterance, code: Str, people: [Person]) -> Text {
   match utterance {
     :say => "SAY Hello."
     :ask(subject) => "ASK {subject.name}"
+    :check(subject, choice) =>
+      "CHECK {subject.name} {plain_model.value_to_check(people, subject.name, choice)}"
     :approve(subject) => "APPROVE {subject.name} {code}"
     :guess(subject) => "APPROVE {subject.name} {code}0"
     :decline(subject) => "DECLINE {subject.name}"
@@ -777,28 +806,36 @@ fn Transcript.send(edit self, id: Str, sender: Str, line: Str) {
   @adviser.push(if sender == id { receive("pat") } else { reply })
 }
 
-fn Transcript.utter(edit self, id: Str, sender: Str, utterance: Utterance) {
+fn Transcript.utter(edit self, people: [Person], id: Str, sender: Str, utterance: Utterance) {
   latest = @caller.last_where(heard => heard.starts_with("PREVIEW "))
   code = latest.map(preview => read_screen(preview).code) else "123456"
-  @send(id, sender, line_of(utterance, code))
+  @send(id, sender, line_of(utterance, code, people))
 }
 
 fn Transcript.facts(self) -> List<Text> {
   @adviser.join("").lines().filter_map(line => copy try line.strip_prefix("FACT "))
 }
 
-fn hold_call(id: Str, moves: [Move], ending: Ending) -> Transcript {
+fn verdict(subject: Subject, is_approved: Bool) -> Utterance {
+  if is_approved { :approve(subject) } else { :decline(subject) }
+}
+
+fn hold_call(people: [Person], id: Str, moves: [Move], ending: Ending) -> Transcript {
   var transcript = Transcript {}
   transcript.send(id, id, "CALL {token(id)}")
   transcript.send(id, "pat", "NEXT")
   for move in moves {
     match move {
       :question(subject, is_approved) => {
-        transcript.utter(id, "pat", :ask(subject))
-        transcript.utter(id, id, if is_approved { :approve(subject) } else { :decline(subject) })
+        transcript.utter(people, id, "pat", :ask(subject))
+        transcript.utter(people, id, id, verdict(subject, is_approved))
       }
-      :from_adviser(utterance) => transcript.utter(id, "pat", utterance)
-      :from_caller(utterance) => transcript.utter(id, id, utterance)
+      :check(subject, choice, is_approved) => {
+        transcript.utter(people, id, "pat", :check(subject, choice))
+        transcript.utter(people, id, id, verdict(subject, is_approved))
+      }
+      :from_adviser(utterance) => transcript.utter(people, id, "pat", utterance)
+      :from_caller(utterance) => transcript.utter(people, id, id, utterance)
     }
   }
 
@@ -853,7 +890,7 @@ test "an adviser gets the same bytes from everyone who fits the approved facts" 
   with_firm(people, () => {
     _ = send("pat", "ADVISE {token("pat")}")
     since = checkpoint()
-    transcripts = List.filled_by(people.size, id => hold_call("{id}", moves, ending))
+    transcripts = List.filled_by(people.size, id => hold_call(people, "{id}", moves, ending))
     for id, hers in transcripts {
       check_previews(people, id, hers)
       facts = hers.facts()
@@ -883,23 +920,25 @@ fn two_offices() -> List<Person> {
 
 // Pat asks a question, sends long lines to a caller who reads nothing, waits, and hangs up. Returns
 // what she receives.
-fn flood_after_question(id: Str, line_count: Int) -> Text {
+fn flood_after_question(id: Str, question: Str, line_count: Int) -> Text {
   _ = call(id)
-  var record = send("pat", "NEXT\nASK office")
+  var record = send("pat", "NEXT\n{question}")
   for _ in 0..line_count { record.add(send("pat", "SAY {"x".repeat(4000)}")) }
   wait(5m)
   record + send("pat", "HANGUP")
 }
 
-// With 15 lines, only the longer preview fills the caller's socket. With 100, both do.
+// With 15 lines, only the longer answer to the ASK fills the caller's socket. With 100, both do.
 test "an adviser can't measure a preview by filling the caller's connection" with scenarios {
+  question = each("ASK office", "CHECK office A")
   line_count = each(15, 100)
   accepted = min(line_count, 63)
   replies = "OK\n".repeat(accepted) + "ERROR backlog\n".repeat(line_count - accepted)
   with_firm(two_offices(), () => {
     _ = send("pat", "ADVISE {token("pat")}")
     for id in ["0", "3"] {
-      expect flood_after_question(id, line_count) == "OK\nCONNECTED\nOK\n{replies}OK\nENDED\n"
+      expect flood_after_question(id, question, line_count)
+        == "OK\nCONNECTED\nOK\n{replies}OK\nENDED\n"
     }
   })
 }
@@ -907,7 +946,7 @@ test "an adviser can't measure a preview by filling the caller's connection" wit
 test "with a question open, a backlog ends when the caller speaks or answers" with scenarios {
   with_relay(() => {
     connect("ann", "pat")
-    code = ask("pat", "ann", "office").code
+    code = put("ann", each("ASK office", "CHECK office North")).code
     for _ in 0..63 { expect send("pat", "SAY Well?") == "OK\n" }
     expect receive("ann") == "SAID Well?\n".repeat(63)
     expect send("pat", "SAY Well?") == "ERROR backlog\n"
