@@ -52,11 +52,27 @@ fn sign_in(port: net.Port, line: Str) -> Client {
   client
 }
 
-// Asks about every topic, beginning with the one at `first`, and approves every answer.
-fn release_everything(edit adviser: Client, edit caller: Client, first: Int) {
+// The first leaves 50,000 different values in the crowd. Of the rest, some stay and some move.
+const checks: List<Text> = [
+  "CHECK pay 50000",
+  "CHECK office region 7",
+  "CHECK team team 19999",
+  "CHECK service 10",
+  "CHECK pay 99999",
+  "CHECK grade 5",
+]
+
+// Asks about every topic, beginning with the one at `first`.
+fn every_ask(first: Int) -> List<Text> {
+  (topics[first..] + topics[..first]).map(topic => "ASK {topic}")
+}
+
+// Sends each question, and approves its answer.
+fn release_everything(edit adviser: Client, edit caller: Client, questions: [Text]) {
   var last_crowd = employee_count
-  for topic in topics[first..] + topics[..first] {
-    adviser.send("ASK {topic}")
+  for question in questions {
+    topic = question.words().list()[1]
+    adviser.send(question)
     line = caller.wait_for("PREVIEW")
     (preview, some(code)) = line.cut_text(" code ") else panic("a preview has no code")
     (count, words) = preview.cut(' ')
@@ -98,7 +114,9 @@ fn main() {
     adviser.send("NEXT")
     _ = caller.wait_for("CONNECTED")
     if n % 26 == 0 {
-      release_everything(edit adviser, edit caller, n % topics.size)
+      release_everything(edit adviser, edit caller, every_ask(n % topics.size))
+    } else if n % 52 == 1 {
+      release_everything(edit adviser, edit caller, checks + every_ask(n % topics.size))
     }
 
     caller.send("SAY {n}\nHANGUP")

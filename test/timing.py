@@ -27,6 +27,10 @@ columns = {
     "service:since": lambda n: f"{1985 + n * 41 // SIZE}-06-01",
 }
 
+# Each of these lines has far more people on one side, and some callers on each.
+checks = ["team team 0", "unit division 0", "office HQ", "pay 1", "service 3"]
+questions = [f"ASK {heading.split(':')[0]}" for heading in columns] + [f"CHECK {each}" for each in checks]
+
 
 def write_files():
     rows = [["id", *columns]] + [[f"e{n}", *(cell(n) for cell in columns.values())] for n in range(SIZE)]
@@ -61,28 +65,28 @@ def start_call(employee):
     return adviser, caller
 
 
-def time_to_decline(call, topic):
+def time_to_decline(call, question):
     adviser, caller = call
     start = time.perf_counter()
-    tell(adviser, f"ASK {topic}")
+    tell(adviser, question)
     wait_for(caller, "PREVIEW")
-    tell(caller, f"DECLINE {topic}")
+    tell(caller, f"DECLINE {question.split()[1]}")
     wait_for(adviser, "DECLINED")
     return time.perf_counter() - start
 
 
-def find_leak(calls, topic):
+def find_leak(calls, question):
     """The machine's speed wanders, so each time is compared with the others in the same turn."""
     ratios = [[] for _ in calls]
     for turn in range(1, 101):
         order = rng.sample(range(len(calls)), len(calls))
-        times = {at: time_to_decline(calls[at], topic) for at in order}
+        times = {at: time_to_decline(calls[at], question) for at in order}
         for at in order:
             ratios[at].append(times[at] / statistics.median(times.values()))
         usual = [statistics.median(hers) for hers in ratios]
         if turn >= 7 and max(usual) <= 1.15 * min(usual):
             return None
-    return f"{topic} takes {max(usual) / min(usual):.2f} times as long for one caller as for another"
+    return f"{question} takes {max(usual) / min(usual):.2f} times as long for one caller as for another"
 
 
 write_files()
@@ -99,7 +103,7 @@ try:
     team_sizes = collections.Counter(teams)
     by_team = [next(n for n in range(SIZE) if team_sizes[teams[n]] == size) for size in (9, 5)]
     calls = [start_call(n) for n in [0, SIZE - 1] + by_team + rng.sample(range(SIZE), 2)]
-    leaks = [leak for heading in columns if (leak := find_leak(calls, heading.split(":")[0]))]
+    leaks = [leak for question in questions if (leak := find_leak(calls, question))]
     assert not leaks, leaks
 finally:
     relay.kill()
