@@ -13,11 +13,16 @@ fn Line.inside(self) -> Cut {
   }
 }
 
-pub fn Line.has(self, value: Int) -> Bool { @inside().low <= value <= @inside().high }
+pub fn Line.has(self, value: Int) -> Bool {
+  claim result == is_yes(self, value)
+
+  @inside().low <= value <= @inside().high
+}
 
 // Counts those of these sorted values that are on one side.
 pub fn Line.count_side(self, values: [Int], is_inside: Bool) -> Size {
   proved require values.is_sorted()
+  claim result == side_size(values, self, is_inside)
 
   count = headcount(values, @inside())
   if is_inside { count } else { values.size - count }
@@ -38,10 +43,13 @@ pub fn Topic.read_line(self, text: Str) -> Line? {
 pub fn Topic.place_line(self, asked: Line, values: [Int], promised: Int) -> Line? {
   proved require values.is_sorted() and 0 < promised <= values.size
 
-  count = headcount(values, asked.inside())
-  if count == 0 or count == values.size or leaves_enough(values, asked.inside(), promised) {
-    return asked
+  // Wherever it falls, nobody is left on a side with too few others.
+  claim if result is some(line) {
+    every value in values { side_size(values, line, is_yes(line, value)) >= promised }
   }
+
+  count = asked.count_side(values, true)
+  if count == 0 or count == values.size or leaves_enough(asked, values, promised) { return asked }
 
   match asked {
     :from(number) => :from(try nearest_number(number, values, promised))
@@ -49,12 +57,17 @@ pub fn Topic.place_line(self, asked: Line, values: [Int], promised: Int) -> Line
   }
 }
 
-fn leaves_enough(values: [Int], cut: Cut, promised: Int) -> Bool {
-  promised <= headcount(values, cut) <= values.size - promised
+fn leaves_enough(line: Line, values: [Int], promised: Int) -> Bool {
+  proved require values.is_sorted()
+
+  line.count_side(values, true) >= promised and line.count_side(values, false) >= promised
 }
 
 // The line has to be above the lowest `promised` values, and not above the highest.
 fn nearest_number(asked: Int, values: [Int], promised: Int) -> Int? {
+  proved require values.is_sorted() and 0 < promised <= values.size
+  claim if result is some(number) { splits(values, :from(number), promised) }
+
   last_below = values[promised - 1]
   first_above = values[values.size - promised]
   if last_below >= first_above { return none }
@@ -62,9 +75,11 @@ fn nearest_number(asked: Int, values: [Int], promised: Int) -> Int? {
 }
 
 fn Topic.nearest_group(self, name: Str, values: [Int], promised: Int) -> Line? {
+  proved require values.is_sorted()
+
   for group in reverse groups_above(name) {
-    span = @span_of(group)
-    if leaves_enough(values, span, promised) { return :around(group, span) }
+    line = Line.around(group, @span_of(group))
+    if leaves_enough(line, values, promised) { return line }
   }
 
   none
@@ -79,4 +94,21 @@ pub fn Topic.describe_side(self, line: Line, is_inside: Bool, day: time.Date) ->
     }
     :around(name, _) => if is_inside { json.quote(name) } else { "not {json.quote(name)}" }
   }
+}
+
+// ## The terms of the claims
+
+pub spec fn is_yes(line: Line, value: Int) -> Bool {
+  match line {
+    :from(number) => value >= number
+    :around(_, span) => span.low <= value <= span.high
+  }
+}
+
+pub spec fn side_size(values: [Int], line: Line, is_inside: Bool) -> Int {
+  values.count(value => is_yes(line, value) == is_inside)
+}
+
+spec fn splits(values: [Int], line: Line, promised: Int) -> Bool {
+  side_size(values, line, true) >= promised and side_size(values, line, false) >= promised
 }

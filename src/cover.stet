@@ -169,6 +169,9 @@ fn preview_for(
 ) -> Preview {
   proved require list.employees.has(caller) and fits_all(caller, released)
   proved require crowd_size(list, released) >= promised
+  claim result.fact.about == question.about and result.fact.day == day
+  claim fits(caller, result.fact) and result.crowd >= promised
+  claim result.crowd == crowd_size(list, released + [result.fact])
 
   match question.line {
     none => widen(list, released, caller, question.about, day, promised)
@@ -221,13 +224,21 @@ fn pick_side(
 ) -> Preview {
   proved require list.employees.has(caller) and fits_all(caller, released)
   proved require crowd_size(list, released) >= promised
+  claim result.fact.about == about and result.fact.day == day
+  claim fits(caller, result.fact) and result.crowd >= promised
+  claim result.crowd == crowd_size(list, released + [result.fact])
 
   values = crowd_values(list, released, about, day)
-  line = list.topics[about].place_line(asked, values, promised)
-    else return Preview { fact: Fact { about, day, answer: :withheld }, crowd: values.size }
+  proof listed_values_count(list.employees, released, caller, about, day)
+  line = list.topics[about].place_line(asked, values, promised) else {
+    fact = Fact { about, day, answer: :withheld }
+    proof values_count_the_crowd(list, released, fact, values)
+    return Preview { fact, crowd: values.size }
+  }
 
   is_inside = line.has(caller.value(about, day))
   fact = Fact { about, day, answer: :side(line, is_inside) }
+  proof values_count_the_crowd(list, released, fact, values)
   Preview { fact, crowd: line.count_side(values, is_inside) }
 }
 
@@ -255,7 +266,7 @@ spec fn value_of(employee: Employee, about: TopicId, day: time.Date) -> Int {
 spec fn allows(answer: Answer, value: Int) -> Bool {
   match answer {
     :one_of(values) => values.has(value)
-    :side(line, is_inside) => line.has(value) == is_inside
+    :side(line, is_inside) => topic.is_yes(line, value) == is_inside
     :withheld => true
   }
 }
@@ -312,6 +323,16 @@ proof fn group_is_the_crowd(
   widening.group_hides_caller(values, own, cuts, promised)
   widening.group_is_whole(values, own, cuts, promised)
   count_same(values, value => group.has(value), value => allows(fact.answer, value))
+  values_count_the_crowd(list, released, fact, values)
+}
+
+proof fn values_count_the_crowd(list: Staff, released: [Fact], fact: Fact, values: [Int]) {
+  spec listed = listed_values(list.employees, released, fact.about, fact.day)
+
+  require is_permutation(values, listed)
+
+  claim crowd_size(list, released + [fact]) == values.count(value => allows(fact.answer, value))
+
   permutation_filter(values, listed, value => allows(fact.answer, value))
   fact_counts_values(list.employees, released, fact)
 }
@@ -364,6 +385,32 @@ pub proof fn crowd_gets_the_same_preview(
     others = value_of(other, about, day)
     if widening.group_of(values, own, cuts, promised).has(others) {
       widening.group_is_shared(values, own, others, cuts, promised)
+    }
+  }
+}
+
+// Anyone else in the crowd would have had the same line, or had the answer withheld as well. She
+// stays in the caller's crowd unless she's across that line, and then she has the same preview.
+pub proof fn crowd_gets_the_same_line(
+  list: Staff,
+  released: [Fact],
+  caller: Employee,
+  other: Employee,
+  about: TopicId,
+  asked: Line,
+  day: time.Date,
+  promised: Promise,
+) {
+  require about < list.topics.size and crowd_size(list, released) >= promised
+  require list.employees.has(caller) and fits_all(caller, released)
+  require list.employees.has(other) and fits_all(other, released)
+  claim if pick_side(list, released, caller, about, asked, day, promised) returns hers
+      and pick_side(list, released, other, about, asked, day, promised) returns theirs {
+    if fits_all(other, released + [hers.fact]) {
+      theirs == hers
+    } else {
+      hers.fact.answer is :side(line, is_inside)
+        and theirs.fact.answer == :side(line, not is_inside)
     }
   }
 }

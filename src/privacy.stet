@@ -48,9 +48,15 @@ pub fn two_calls_look_alike(
           return proof_only(true)  // The connection was canceled.
         }
 
-        proof crowd_gets_the_same_preview(
-          hers.staff, hers.released, hers.caller, others.caller, about, day, hers.promised,
-        )
+        if question.line is some(asked) {
+          proof crowd_gets_the_same_line(
+            hers.staff, hers.released, hers.caller, others.caller, about, asked, day, hers.promised,
+          )
+        } else {
+          proof crowd_gets_the_same_preview(
+            hers.staff, hers.released, hers.caller, others.caller, about, day, hers.promised,
+          )
+        }
       }
       :command(command, is_in_call) => {
         is_code_wrong = hers.offered is not none and command != with_own_code(command, hers)

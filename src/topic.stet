@@ -163,8 +163,8 @@ pub fn Topic.cuts(self, values: [Int]) -> List<Cut> {
 fn from_upward(low: Int) -> Cut { Cut { low, high: Int.max_value() } }
 
 fn headcount(values: [Int], span: Cut) -> Int {
-  values.partition_point(value => value <= span.high)
-    - values.partition_point(value => value < span.low)
+  from = values.partition_point(value => value < span.low)
+  values[from..].partition_point(value => value <= span.high)
 }
 
 // A name or a group of names, with the number of groups above it.

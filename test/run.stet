@@ -116,7 +116,7 @@ fn main() {
     if n % 26 == 0 {
       release_everything(edit adviser, edit caller, every_ask(n % topics.size))
     } else if n % 52 == 1 {
-      release_everything(edit adviser, edit caller, checks + every_ask(n % topics.size))
+      release_everything(edit adviser, edit caller, copy checks + every_ask(n % topics.size))
     }
 
     caller.send("SAY {n}\nHANGUP")
