@@ -30,6 +30,19 @@ pub fn Line.count_side(self, values: [Int], is_inside: Bool) -> Size {
 
 // Reads the value in a CHECK. Returns none unless it's one that this topic can be checked for.
 pub fn Topic.read_line(self, text: Str) -> Line? {
+  claim match @kind {
+    :number | :years => if text.to_int() is some(n) { result == :from(n) } else { result is none }
+    :names => if result is some(line) {
+      line is :around(name, _) and name == text and @is_drawn_around(line, text)
+    } else {
+      every path in @paths { path != text and not is_in_group(path, text) }
+    }
+  }
+
+  claim if result is some(:around(_, _)) {
+    any path in @paths { path == text or is_in_group(path, text) }
+  }
+
   if @kind is not :names { return :from(try text.to_int()) }
 
   group = @span_of(text)
@@ -48,11 +61,22 @@ pub fn Topic.place_line(self, asked: Line, values: [Int], promised: Int) -> Line
     every value in values { side_size(values, line, is_yes(line, value)) >= promised }
   }
 
+  // It stays if it can, and otherwise moves as the two functions below say.
+  spec is_one_sided = side_size(values, asked, true) == 0 or side_size(values, asked, false) == 0
+  claim if is_one_sided or splits(values, asked, promised) {
+    result == asked
+  } else {
+    match asked {
+      :from(number) => result == nearest_number(number, values, promised)
+      :around(name, _) => result == @nearest_group(name, values, promised)
+    }
+  }
+
   count = asked.count_side(values, true)
   if count == 0 or count == values.size or leaves_enough(asked, values, promised) { return asked }
 
   match asked {
-    :from(number) => :from(try nearest_number(number, values, promised))
+    :from(number) => nearest_number(number, values, promised)
     :around(name, _) => @nearest_group(name, values, promised)
   }
 }
@@ -63,19 +87,42 @@ fn leaves_enough(line: Line, values: [Int], promised: Int) -> Bool {
   line.count_side(values, true) >= promised and line.count_side(values, false) >= promised
 }
 
-// The line has to be above the lowest `promised` values, and not above the highest.
-fn nearest_number(asked: Int, values: [Int], promised: Int) -> Int? {
+fn nearest_number(asked: Int, values: [Int], promised: Int) -> Line? {
   proved require values.is_sorted() and 0 < promised <= values.size
-  claim if result is some(number) { splits(values, :from(number), promised) }
+  claim if result is some(line) { splits(values, line, promised) }
+  claim every other: Int {
+    if splits(values, :from(other), promised) {
+      result is some(:from(number)) and distance(number, asked) <= distance(other, asked)
+    }
+  }
 
+  // The line has to be above the lowest `promised` values, and not above the highest.
   last_below = values[promised - 1]
   first_above = values[values.size - promised]
+  prove every number: Int {
+    splits(values, :from(number), promised) == (last_below < number <= first_above)
+  } by {
+    sides_of_number(values, number, values.count(value => value < number))
+  }
+
   if last_below >= first_above { return none }
-  asked.clamp(last_below + 1, first_above)
+  :from(asked.clamp(last_below + 1, first_above))
 }
 
 fn Topic.nearest_group(self, name: Str, values: [Int], promised: Int) -> Line? {
   proved require values.is_sorted()
+  claim if result is some(line) {
+    splits(values, line, promised)
+      and line is :around(group, span)
+      and is_in_group(name, group)
+      and span == @span_of(group)
+  }
+
+  claim every other in groups_above(name) {
+    if splits(values, :around(other, @span_of(other)), promised) {
+      result is some(:around(group, _)) and group.size >= other.size
+    }
+  }
 
   for group in reverse groups_above(name) {
     line = Line.around(group, @span_of(group))
@@ -111,4 +158,25 @@ pub spec fn side_size(values: [Int], line: Line, is_inside: Bool) -> Int {
 
 spec fn splits(values: [Int], line: Line, promised: Int) -> Bool {
   side_size(values, line, true) >= promised and side_size(values, line, false) >= promised
+}
+
+spec fn distance(a: Int, b: Int) -> Int { max(a - b, b - a) }
+
+// The answer is yes for the names in this group, or if there are none, for this name alone.
+spec fn Topic.is_drawn_around(self, line: Line, name: [u8]) -> Bool {
+  is_group = any path in @paths { is_in_group(path, name) }
+  every value, path in @paths {
+    is_yes(line, value) == if is_group { is_in_group(path, name) } else { path == name }
+  }
+}
+
+// Among sorted values, those under a number come first.
+proof fn sides_of_number(values: [Int], number: Int, under: Int) {
+  require values.is_sorted() and under == values.count(value => value < number)
+  claim every at, value in values { (value < number) == (at < under) }
+
+  if values.size > 0 {
+    rest = values[..values.size - 1]
+    sides_of_number(rest, number, rest.count(value => value < number))
+  }
 }

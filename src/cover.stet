@@ -172,6 +172,10 @@ fn preview_for(
   claim result.fact.about == question.about and result.fact.day == day
   claim fits(caller, result.fact) and result.crowd >= promised
   claim result.crowd == crowd_size(list, released + [result.fact])
+  claim match question.line {
+    none => result == widen(list, released, caller, question.about, day, promised)
+    some(asked) => result == pick_side(list, released, caller, question.about, asked, day, promised)
+  }
 
   match question.line {
     none => widen(list, released, caller, question.about, day, promised)
@@ -227,6 +231,12 @@ fn pick_side(
   claim result.fact.about == about and result.fact.day == day
   claim fits(caller, result.fact) and result.crowd >= promised
   claim result.crowd == crowd_size(list, released + [result.fact])
+  spec everyone = crowd_values(list, released, about, day)
+  claim if list.topics[about].place_line(asked, everyone, promised) is some(placed) {
+    result.fact.answer is :side(given, _) and given == placed
+  } else {
+    result.fact.answer is :withheld
+  }
 
   values = crowd_values(list, released, about, day)
   proof listed_values_count(list.employees, released, caller, about, day)

@@ -132,6 +132,14 @@ fn width(span: Cut) -> Int { span.high - span.low + 1 }
 
 // For "UK/North/Leeds", these are "UK" and "UK/North".
 fn groups_above(path: Str) -> List<Str> {
+  claim every group in result { is_in_group(path, group) }
+  claim every at, group in result { result[..at].all(earlier => earlier.size < group.size) }
+  claim every end, byte in path.bytes {
+    if byte == '/' {
+      any group in result { group.size == end }
+    }
+  }
+
   var groups = List<Str>()
   for at, byte in path.bytes {
     if byte == '/' { groups.push(path[..at]) }
