@@ -343,7 +343,6 @@ proof fn values_count_the_crowd(list: Staff, released: [Fact], fact: Fact, value
 
   claim crowd_size(list, released + [fact]) == values.count(value => allows(fact.answer, value))
 
-  permutation_filter(values, listed, value => allows(fact.answer, value))
   fact_counts_values(list.employees, released, fact)
 }
 

@@ -224,6 +224,7 @@ fn Topic.fewest_names(self, values: [Int]) -> List<Text> {
 
   var names = List<Text>(), at = 0
   while at < values.size {
+    // Each value that has been passed has a name already.
     invariant every done in 0..at {
       any each in names { @is_named(values[done], each) }
     }
@@ -271,11 +272,4 @@ spec fn Topic.is_named(self, value: Int, name: [u8]) -> Bool {
 // The names that begin with "North/" are just those that sort from there up to "North0".
 proof fn group_is_a_range(path: [u8], group: [u8]) {
   claim is_in_group(path, group) == (not path.less(group + "/") and path.less(group + "0"))
-
-  shared_size = min(path.size, group.size)
-  if path[..shared_size] == group[..shared_size] {
-    less_past(path, group + "0", shared_size)
-  } else {
-    less_before(path, group + "0", shared_size)
-  }
 }
