@@ -19,7 +19,7 @@
 - The relay doesn't start unless every employee has a token, and every caller's token is an employee's. Someone who can't call would hide nobody.
 - Nor does it start with fewer employees than the promise, a repeated id, a blank or malformed cell, a name that's also a group (`North` beside `North/York`), or a token that's both a caller's and an adviser's. It exits with 2.
 - A topic's name is made of lower-case letters, digits, `-` and `_`.
-- A question always gets a preview. If nothing narrower is safe, the answer covers the whole crowd that remains.
+- A question always gets a preview. If nothing narrower is safe, the answer to an `ASK` covers the whole crowd that remains.
 - Earlier questions get the narrower answers, so an adviser should ask first for what matters most.
 - An adviser isn't shown a declined answer or a crowd's size. She may repeat a declined `ASK`, but not an approved one. She may check a topic any number of times, before or after its `ASK`.
 - `APPROVE`'s refusals come in this order: `no-such-topic`, `no-call`, `not-asked`, `wrong-code`. `DECLINE` has the first three, in that order.

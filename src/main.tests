@@ -645,6 +645,14 @@ test "a withheld answer doesn't use up its topic" with scenarios {
   }))
 }
 
+test "the call in README.md goes as it's shown" with scenarios {
+  with_pat(() => in_call("ann", () => {
+    expect_release("ann", "CHECK grade 6", 9, "grade under 6")
+    expect_release("ann", "ASK office", 5, `office "North"`)
+    expect put("ann", "ASK grade").text == "PREVIEW 5 grade 3 to 4"
+  }))
+}
+
 test "an open check holds up other questions, and a declined one changes nothing" with scenarios {
   with_pat(() => in_call("fay", () => {
     expect put("fay", "CHECK grade 6").text == "PREVIEW 5 grade 6 or more"
