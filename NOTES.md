@@ -1,6 +1,7 @@
 # Notes
 
 ## Open questions
+- **Is it acceptable that a check's speed hints at the crowd's size?** A larger crowd takes longer to count, as it does for an `ASK`, and an adviser could time that if the caller's client declines by itself. That bends rule 10. We assume that it's acceptable, since the staff list and the approved facts already give that size, and we've added it to README.md's "What it can't hide".
 - **Should a caller be able to find out whether a name is in the staff list?** Her own `CHECK` is `bad-command` only if it's well formed, so she gets `bad-value` for a name that isn't there. We assume that's acceptable, since her `ASK` is refused in the same order, and it doesn't say whose name it is.
 
 ## Rules that must always hold
