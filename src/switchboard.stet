@@ -29,7 +29,7 @@ data Line {
   partner: LineId? = none,
   inbox: List<Event> = [],
   // The rest is for a caller's line, and lasts as long as her call.
-  has_question: Bool = false,
+  open_question: Question? = none,
   answered: List<TopicId> = [],   // the topics whose ASK she has approved
   taken_unacknowledged: Int = 0,  // events taken with a question open, since she last spoke
 }
@@ -40,10 +40,10 @@ data Line {
 fn Line.backlog(self) -> Int { @inbox.size + @taken_unacknowledged }
 
 fn Line.take_events(edit self) -> List<Event> {
-  claim result == old @inbox and @inbox.is_empty() and @has_question == old @has_question
-  claim if @has_question { @backlog() == (old self).backlog() }
+  claim result == old @inbox and @inbox.is_empty() and @open_question == old @open_question
+  claim if @open_question is not none { @backlog() == (old self).backlog() }
 
-  if @has_question { @taken_unacknowledged += @inbox.size }
+  if @open_question is not none { @taken_unacknowledged += @inbox.size }
   replace(edit @inbox, [])
 }
 
@@ -115,22 +115,23 @@ fn Board.say(edit self, edit tx: Tx, id: LineId, speech: Speech) {
 fn Board.ask(edit self, edit tx: Tx, adviser: LineId, question: Question) {
   caller = @partner_of(adviser)
   edit line = @lines.at_to_edit(caller)
-  if line.has_question { fail Refusal.question_open }
+  if line.open_question is not none { fail Refusal.question_open }
   if question.line is none and line.answered.has(question.about) { fail Refusal.already_answered }
-  line.has_question = true
+  line.open_question = question
   @tell(edit tx, caller, :asked(question))
 }
 
+// An approved ASK uses up its topic, whatever the answer.
 fn Board.release(edit self, edit tx: Tx, caller: LineId, approved: Approved) {
+  was_ask = @lines.at(caller).open_question is some(question) and question.line is none
   @close_question(edit tx, caller, :released(approved))
-  fact = approved.fact
-  if fact.answer is :one_of(_) { @lines.at_to_edit(caller).answered.push(fact.about) }
+  if was_ask { @lines.at_to_edit(caller).answered.push(approved.fact.about) }
 }
 
 fn Board.close_question(edit self, edit tx: Tx, caller: LineId, take outcome: Event) {
   @tell(edit tx, @partner_of(caller), outcome)
   edit line = @lines.at_to_edit(caller)
-  line.has_question = false
+  line.open_question = none
   line.taken_unacknowledged = 0
 }
 
