@@ -11,23 +11,30 @@ import ./staff { Employee, Staff, TopicId }
 import ./topic { Line }
 import ./widening
 
-// An ASK is answered with some values, and a CHECK in either of the other ways.
-pub type Answer = one_of(List<Int>) | side(Line, is_inside: Bool) | withheld
+pub type Answer =
+  // For an ASK. With `or_unknown`, it also fits those whose cell is blank.
+  | one_of(List<Int>, or_unknown: Bool)
+  // For a CHECK. A blank is on neither side, and `withheld` fits everyone.
+  | side(Line, is_inside: Bool)
+  | withheld
+  // For either. It fits just those whose cell is blank.
+  | unknown
 
-// Says that on this day, the caller's value on this topic fits this answer.
+// Says that on this day, the caller's cell on this topic fits this answer.
 pub type Fact {
   pub readonly about: TopicId,
   pub readonly day: time.Date,
   pub readonly answer: Answer,
 }
-  claim if @answer is :one_of(values) { values.is_sorted() }
+  claim if @answer is :one_of(values, _) { values.is_sorted() }
 
 fn Fact.fits(self, employee: Employee) -> Bool {
-  value = employee.value(@about, @day)
+  own = employee.value(@about, @day)
   match @answer {
-    :one_of(values) => values.has(value)
-    :side(line, is_inside) => line.has(value) == is_inside
+    :one_of(values, or_unknown) => if own is some(value) { values.has(value) } else { or_unknown }
+    :side(line, is_inside) => own is some(value) and line.has(value) == is_inside
     :withheld => true
+    :unknown => own is none
   }
 }
 
@@ -35,9 +42,11 @@ fn Fact.fits(self, employee: Employee) -> Bool {
 pub fn Fact.words(self, list: Staff) -> Text {
   column = list.topics[@about]
   answer = match @answer {
-    :one_of(values) => column.describe(values, @day)
+    :one_of(values, false) => column.describe(values, @day)
+    :one_of(values, true) => "{column.describe(values, @day)} or unknown"
     :side(line, is_inside) => column.describe_side(line, is_inside, @day)
     :withheld => "withheld"
+    :unknown => "unknown"
   }
 
   "{column.name} {answer}"
@@ -196,25 +205,43 @@ fn widen(
   claim result.fact.about == about and result.fact.day == day
   claim fits(caller, result.fact) and result.crowd >= promised
   claim result.crowd == crowd_size(list, released + [result.fact])
-  spec everyone = crowd_values(list, released, about, day)
-  spec hers = widening.group_of(
-    everyone,
-    value_of(caller, about, day),
-    list.topics[about].cuts(everyone),
-    promised,
-  )
-  claim result.fact.answer is :one_of(given) and given == hers.deduped()
-  claim result.crowd == hers.size
+  spec everyone = crowd_on(list, released, about, day)
+  spec is_apart = everyone.values.is_empty() or not must_share(everyone, promised)
+  claim if value_of(caller, about, day) is none and is_apart {
+    result.fact.answer is :unknown
+  } else {
+    everyone.values.last() is some(greatest) and {
+      hers = widening.group_of(
+        everyone.values,
+        value_of(caller, about, day) else greatest,
+        list.topics[about].cuts(everyone.values),
+        promised,
+      )
+      result.fact.answer is :one_of(given, or_unknown)
+        and given == hers.deduped()
+        and or_unknown == (not is_apart and hers.has(greatest))
+        and result.crowd == hers.size + if or_unknown { everyone.blanks } else { 0 }
+    }
+  }
 
-  values = crowd_values(list, released, about, day)
-  cuts = list.topics[about].cuts(values)
+  crowd = crowd_on(list, released, about, day)
   proof listed_values_count(list.employees, released, caller, about, day)
-  var group = widening.find_group(values, caller.value(about, day), cuts, promised)
-  crowd = group.size
+  last = crowd.values.last() else return crowd.unknown(about, day)
+
+  // A group is found even for a blank that won't need one, or an adviser could time the difference.
+  own = caller.value(about, day)
+  cuts = list.topics[about].cuts(crowd.values)
+  var group = widening.find_group(crowd.values, own else last, cuts, promised)
+  must_hide_blanks = crowd.must_hide_blanks(promised)
+  if own is none and not must_hide_blanks { return crowd.unknown(about, day) }
+
+  // Blanks that can't have an answer of their own share the one that has the last value.
+  or_unknown = must_hide_blanks and group.has(last)
+  size = group.size + if or_unknown { crowd.blanks } else { 0 }
   group.dedup()
-  fact = Fact { about, day, answer: :one_of(group) }
-  proof group_is_the_crowd(list, released, caller, fact, everyone, cuts, promised)
-  Preview { fact, crowd }
+  fact = Fact { about, day, answer: :one_of(group, or_unknown) }
+  proof group_is_the_crowd(list, released, caller, fact, everyone.values, cuts, promised)
+  Preview { fact, crowd: size }
 }
 
 fn pick_side(
@@ -231,58 +258,86 @@ fn pick_side(
   claim result.fact.about == about and result.fact.day == day
   claim fits(caller, result.fact) and result.crowd >= promised
   claim result.crowd == crowd_size(list, released + [result.fact])
-  spec everyone = crowd_values(list, released, about, day)
-  claim if list.topics[about].place_line(asked, everyone, promised) is some(placed) {
+  spec everyone = crowd_on(list, released, about, day)
+  claim if everyone.blanks == 0
+      and list.topics[about].place_line(asked, everyone.values, promised) is some(placed) {
     result.fact.answer is :side(given, _) and given == placed
   } else {
     result.fact.answer is :withheld
   }
 
-  values = crowd_values(list, released, about, day)
+  crowd = crowd_on(list, released, about, day)
   proof listed_values_count(list.employees, released, caller, about, day)
-  line = list.topics[about].place_line(asked, values, promised) else {
-    fact = Fact { about, day, answer: :withheld }
-    proof values_count_the_crowd(list, released, fact, values)
-    return Preview { fact, crowd: values.size }
-  }
+  if crowd.blanks > 0 { return crowd.withheld(about, day) }
+  line = list.topics[about].place_line(asked, crowd.values, promised)
+    else return crowd.withheld(about, day)
 
-  is_inside = line.has(caller.value(about, day))
+  is_inside = line.has(caller.value(about, day) else panic("no cell is blank"))
   fact = Fact { about, day, answer: :side(line, is_inside) }
-  proof values_count_the_crowd(list, released, fact, values)
-  Preview { fact, crowd: line.count_side(values, is_inside) }
+  proof values_count_the_crowd(list, released, fact, crowd.values)
+  Preview { fact, crowd: line.count_side(crowd.values, is_inside) }
 }
 
-// Returns the values of everyone who fits what's been released, in order.
-fn crowd_values(list: Staff, released: [Fact], about: TopicId, day: time.Date) -> List<Int> {
-  claim result.is_sorted()
-    and is_permutation(result, listed_values(list.employees, released, about, day))
+// Everyone who fits what's been released: their values on one topic, in order, and how many of them
+// have none.
+data Crowd { values: List<Int>, blanks: Size }
 
-  var values = List<Int>()
+fn crowd_on(list: Staff, released: [Fact], about: TopicId, day: time.Date) -> Crowd {
+  claim result.values.is_sorted()
+    and is_permutation(result.values, listed_values(list.employees, released, about, day))
+  claim result.blanks == listed_blanks(list.employees, released, about, day)
+
+  var values = List<Int>(), blanks = 0
   for done, employee in list.employees {
     invariant values == listed_values(list.employees[..done], released, about, day)
+    invariant blanks == listed_blanks(list.employees[..done], released, about, day)
 
-    if released.all(fact => fact.fits(employee)) { values.push(employee.value(about, day)) }
+    if not released.all(fact => fact.fits(employee)) { continue }
+    if employee.value(about, day) is some(value) { values.push(value) } else { blanks += 1 }
   }
 
-  values.sorted()
+  Crowd { values: values.sorted(), blanks }
+}
+
+// Telling the blanks from the others would leave too few of one or the other.
+fn Crowd.must_hide_blanks(self, promised: Promise) -> Bool {
+  0 < min(@blanks, @values.size) < promised
+}
+
+fn Crowd.unknown(self, about: TopicId, day: time.Date) -> Preview {
+  Preview { fact: Fact { about, day, answer: :unknown }, crowd: @blanks }
+}
+
+fn Crowd.withheld(self, about: TopicId, day: time.Date) -> Preview {
+  Preview { fact: Fact { about, day, answer: :withheld }, crowd: @values.size + @blanks }
 }
 
 // ## The terms of the claims
 
-spec fn value_of(employee: Employee, about: TopicId, day: time.Date) -> Int {
-  if about < employee.cells.size { employee.value(about, day) } else { 0 }
+spec fn value_of(employee: Employee, about: TopicId, day: time.Date) -> Int? {
+  if about < employee.cells.size { employee.value(about, day) } else { none }
 }
 
 spec fn allows(answer: Answer, value: Int) -> Bool {
   match answer {
-    :one_of(values) => values.has(value)
+    :one_of(values, _) => values.has(value)
     :side(line, is_inside) => topic.is_yes(line, value) == is_inside
     :withheld => true
+    :unknown => false
   }
 }
 
+spec fn allows_blank(answer: Answer) -> Bool { answer is :unknown | :withheld | :one_of(_, true) }
+
 spec fn fits(employee: Employee, fact: Fact) -> Bool {
-  allows(fact.answer, value_of(employee, fact.about, fact.day))
+  match value_of(employee, fact.about, fact.day) {
+    some(value) => allows(fact.answer, value)
+    none => allows_blank(fact.answer)
+  }
+}
+
+spec fn must_share(crowd: Crowd, promised: Int) -> Bool {
+  crowd.blanks > 0 and (crowd.blanks < promised or crowd.values.size < promised)
 }
 
 spec fn fits_all(employee: Employee, facts: [Fact]) -> Bool {
@@ -303,7 +358,16 @@ spec fn listed_values(
   about: TopicId,
   day: time.Date,
 ) -> [Int] {
-  employees.filter(each => fits_all(each, released)).map(each => value_of(each, about, day))
+  employees.filter(each => fits_all(each, released)).filter_map(each => value_of(each, about, day))
+}
+
+spec fn listed_blanks(
+  employees: [Employee],
+  released: [Fact],
+  about: TopicId,
+  day: time.Date,
+) -> Int {
+  employees.count(each => fits_all(each, released) and value_of(each, about, day) is none)
 }
 
 // ## Lemmas
@@ -318,7 +382,7 @@ proof fn group_is_the_crowd(
   cuts: [widening.Cut],
   promised: Int,
 ) {
-  spec own = value_of(caller, fact.about, fact.day)
+  spec own = value_of(caller, fact.about, fact.day) else 0
   spec group = widening.group_of(values, own, cuts, promised)
   spec listed = listed_values(list.employees, released, fact.about, fact.day)
 
@@ -354,8 +418,13 @@ proof fn listed_values_count(
   day: time.Date,
 ) {
   require employees.has(caller) and fits_all(caller, released)
-  claim listed_values(employees, released, about, day).has(value_of(caller, about, day))
+  claim match value_of(caller, about, day) {
+    some(own) => listed_values(employees, released, about, day).has(own)
+    none => listed_blanks(employees, released, about, day) > 0
+  }
+
   claim listed_values(employees, released, about, day).size
+      + listed_blanks(employees, released, about, day)
     == employees.count(each => fits_all(each, released))
 }
 
@@ -388,12 +457,13 @@ pub proof fn crowd_gets_the_same_preview(
     if fits(other, hers.fact) { theirs == hers }
   }
 
-  if crowd_values(list, released, about, day) returns values
-      and list.topics[about].cuts(values) returns cuts {
-    own = value_of(caller, about, day)
-    others = value_of(other, about, day)
-    if widening.group_of(values, own, cuts, promised).has(others) {
-      widening.group_is_shared(values, own, others, cuts, promised)
+  if crowd_on(list, released, about, day) returns crowd
+      and crowd.values.last() is some(last)
+      and list.topics[about].cuts(crowd.values) returns cuts {
+    own = value_of(caller, about, day) else last
+    others = value_of(other, about, day) else last
+    if widening.group_of(crowd.values, own, cuts, promised).has(others) {
+      widening.group_is_shared(crowd.values, own, others, cuts, promised)
     }
   }
 }

@@ -37,9 +37,9 @@ fn with_firm(people: [Person], scenario: fn()) {
 
 const demo_staff: Str = embed "../demo/staff.csv"
 
-fn with_demo(scenario: fn()) {
-  with_staff(demo_staff, demo_staff.lines()[1..].map(row => copy row.cut(',').0), scenario)
-}
+fn with_demo(scenario: fn()) { with_staff(demo_staff, ids_in(demo_staff), scenario) }
+
+fn ids_in(list: Str) -> List<Text> { list.lines()[1..].map(row => copy row.cut(',').0) }
 
 fn with_staff(list: Str, ids: [Text], scenario: fn()) {
   arguments = "PLAINTEXT=1 --listen 127.0.0.1:8090 --promise 3 {files}"
@@ -547,9 +547,11 @@ test "only the code that came with the open preview releases its fact" (rounds: 
 
 // ## Checks
 
-// Runs `scenario` on the demo's files, on 2027-01-09, once Pat has signed in.
-fn with_pat(scenario: fn()) {
-  with_demo(() => {
+fn with_pat(scenario: fn()) { with_pat_and(demo_staff, scenario) }
+
+// Runs `scenario` on this staff list, on 2027-01-09, once Pat has signed in.
+fn with_pat_and(list: Str, scenario: fn()) {
+  with_staff(list, ids_in(list), () => {
     set_time("2027-01-09T12:00:00Z")
     expect send("pat", "ADVISE {token("pat")}") == welcome
     scenario()
@@ -728,6 +730,91 @@ test "a check on years keeps the crowd of its own day once midnight has passed" 
     wait(2m)
     expect_release("ida", "CHECK service 4", 3, "service withheld")
   }))
+}
+
+// ## Blank cells
+
+const olis_row = "oli,North/York,,2020-01-06"
+
+// The demo's staff list, with three more who have no grade, and three who have only a grade.
+fn staff_with_gaps(first_row: Str = olis_row) -> Text {
+  demo_staff + """
+    {first_row}
+    pia,South/Kew,,2024-06-03
+    raj,South/Bath,,2019-09-02
+    sam,,4,
+    tia,,6,
+    uma,,3,
+    """
+}
+
+// Each of these is the first question of a new call.
+fn expect_previews(cases: [(Str, Str, Str)]) {
+  for (id, question, preview) in cases {
+    in_call(id, () => { expect put(id, question).text == "PREVIEW {preview}" })
+  }
+}
+
+test "a blank cell is answered as unknown, which uses up an ASK's topic" with scenarios {
+  with_pat_and(staff_with_gaps(each(olis_row, `oli,North/York,"",2020-01-06`)), () => {
+    in_call("oli", () => {
+      expect_release("oli", "ASK grade", 3, "grade unknown")
+      expect send("pat", "ASK grade") == "ERROR already-answered\n"
+    })
+
+    expect_previews([("ann", "ASK grade", "6 grade 3")])
+  })
+}
+
+test "a blank id, a short row or a malformed cell still stops the relay" with scenarios {
+  with_pat_and(staff_with_gaps(), () => {
+    for (row, complaint) in [
+      (",North/York,3,2020-01-06", `"" has no token`),
+      ("oli,North/York,3", "line 16"),
+      ("oli,North/York, ,2020-01-06", "isn't a whole number"),
+      ("oli,North/York,unknown,2020-01-06", "isn't a whole number"),
+      ("oli,North//York,3,2020-01-06", "isn't a name"),
+    ] {
+      write_file("staff.csv", staff_with_gaps(row))
+      write_file(
+        "callers",
+        token_file(ids_in(staff_with_gaps(row)).filter(id => not id.is_empty())),
+      )
+      expect_no_start(3, complaint)
+    }
+  })
+}
+
+test "a lone blank shares the last answer to an ASK, and changes no other" with scenarios {
+  with_pat_and("{demo_staff}{olis_row}\n", () => {
+    expect_previews([
+      ("hal", "ASK grade", "4 grade 7 to 9 or unknown"),
+      ("ann", "ASK grade", "5 grade 3"),
+    ])
+
+    in_call("oli", () => {
+      expect_release("oli", "ASK grade", 4, "grade 7 to 9 or unknown")
+      expect send("pat", "ASK grade") == "ERROR already-answered\n"
+    })
+  })
+}
+
+test "blanks are counted in the crowd that remains, and not in the whole list" with scenarios {
+  with_pat_and(staff_with_gaps(), () => in_call("oli", () => {
+    expect_release("oli", "ASK office", 3, `office "North/York"`)
+    expect_release("oli", "ASK grade", 3, "grade 3 to 4 or unknown")
+  }))
+}
+
+test "too few values among many blanks leave one answer for everyone" with scenarios {
+  list = "id,office,grade:number,service:since\nann,York,,\nbea,Kew,,\ncal,,,\ndev,,,\neve,,,\n"
+  with_pat_and(list, () => {
+    id = each("ann", "cal")
+    expect_previews([
+      (id, "ASK office", `5 office "Kew" or "York" or unknown`),
+      (id, "CHECK office York", "5 office withheld"),
+    ])
+  })
 }
 
 // ## Anonymity

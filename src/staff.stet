@@ -8,7 +8,7 @@ pub type TopicId = Size
 
 pub type Employee { pub readonly cells: List<Cell> }
 
-pub fn Employee.value(self, about: TopicId, day: time.Date) -> Int { @cells[about].value_on(day) }
+pub fn Employee.value(self, about: TopicId, day: time.Date) -> Int? { @cells[about].value_on(day) }
 
 pub type Staff {
   pub readonly topics: List<Topic>,

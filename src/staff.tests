@@ -15,6 +15,15 @@ test "each employee has a value on each topic" {
   expect staff.employee("cal") is none
 }
 
+test "an empty cell has no value, in any kind of column" {
+  blank = each("", `""`)
+  staff = parse("id,office,grade:number,service:since\nann,{blank},{blank},{blank}\n")
+  ann = staff.employee("ann") else panic("ann is listed")
+
+  expect ann.value(each(0, 1, 2), time.date(Moment.epoch())) is none
+  expect staff.topics[0].read_line("") is none
+}
+
 fn complaint(text: Str) -> Text {
   _ = parse(text) catch BadList(e) { return "{e}" }
   "accepted"
@@ -28,11 +37,11 @@ test "a bad heading is refused" {
 }
 
 test "a cell that can't be verified is refused, with its line" {
-  expect complaint("id,grade:number\nann,3\nbea,{each("", "3.5", "x")}\n")
+  expect complaint("id,grade:number\nann,3\nbea,{each(" ", "unknown", "3.5", "x")}\n")
     == "line 3: \"grade\" isn't a whole number"
-  expect complaint("id,service:since\nann,{each("", "2019-02-29", "2019")}\n")
+  expect complaint("id,service:since\nann,{each(" ", "unknown", "2019-02-29", "2019")}\n")
     == "line 2: \"service\" isn't a date such as 2019-03-01"
-  expect complaint("id,office\nann,{each("", "North/", "North/ Leeds", "\"a\nb\"")}\n")
+  expect complaint("id,office\nann,{each(" ", "/", "North/", "North/ Leeds", "\"a\nb\"")}\n")
     == "line 2: \"office\" isn't a name such as North/Leeds"
 }
 

@@ -1,5 +1,6 @@
 // A topic is a column of the staff list, which an adviser may ask about. Whatever it holds, an
-// employee's value is an Int, so that the rules about crowds needn't know one kind from another.
+// employee's value is an Int, so that the rules about crowds needn't know one kind from another. If
+// her cell is blank, she has no value.
 part checks
 
 import json
@@ -20,17 +21,20 @@ pub type Topic {
   claim @paths.is_sorted()
 
 // What the staff list says about one employee on one topic.
-pub type Cell = fixed(Int) | years_since(time.Date)
+pub type Cell = blank | fixed(Int) | years_since(time.Date)
 
-pub fn Cell.value_on(self, day: time.Date) -> Int {
+pub fn Cell.value_on(self, day: time.Date) -> Int? {
   claim match self {
+    :blank => result is none
     :fixed(value) => result == value
-    :years_since(start) => result >= 0
-      and (result == 0 or has_reached_anniversary(start, result, day))
-      and not has_reached_anniversary(start, result + 1, day)
+    :years_since(start) => result is some(years)
+      and years >= 0
+      and (years == 0 or has_reached_anniversary(start, years, day))
+      and not has_reached_anniversary(start, years + 1, day)
   }
 
   match self {
+    :blank => none
     :fixed(value) => value
     :years_since(start) => completed_years(start, day)
   }
@@ -49,7 +53,7 @@ fn completed_years(start: time.Date, day: time.Date) -> Int {
 pub fn Topic.of_column(heading: Str, texts: [Str]) -> Topic? {
   claim if result is some(made) and made.kind is :names {
     every text in texts {
-      any path in made.paths { path == text }
+      text.is_empty() or any path in made.paths { path == text }
     }
   }
 
@@ -60,7 +64,7 @@ pub fn Topic.of_column(heading: Str, texts: [Str]) -> Topic? {
 
   match suffix {
     none => {
-      var paths = texts.map(text => copy text).sorted()
+      var paths = texts.filter(text => not text.is_empty()).map(text => copy text).sorted()
       paths.dedup()
       Topic { name, kind: :names, paths }
     }
@@ -74,8 +78,10 @@ pub data BadCell { problem: LogLine }
 
 // Reads one of the cells that this topic was made from.
 pub fn Topic.read_cell(self, text: Str) -> Cell fails BadCell {
-  // A cell's value stands for what was written in it.
-  claim if succeeds {
+  // An empty cell is blank, and any other's value stands for what was written in it.
+  claim if text.is_empty() {
+    succeeds and result is :blank
+  } else if succeeds {
     match @kind {
       :number => result is :fixed(value) and text.to_int() == value
       :years => result is :years_since(start) and time.Date.parse(text) == start
@@ -86,6 +92,7 @@ pub fn Topic.read_cell(self, text: Str) -> Cell fails BadCell {
     }
   }
 
+  if text.is_empty() { return :blank }
   match @kind {
     :number => :fixed(text.to_int() else fail BadCell { problem: "isn't a whole number" })
     :years => :years_since(time.Date.parse(text)

@@ -1,6 +1,6 @@
 fn date(text: Str) -> time.Date { time.Date.parse(text) else panic("not a date") }
 
-fn years_between(start: Str, day: Str) -> Int { Cell.years_since(date(start)).value_on(date(day)) }
+fn years_between(start: Str, day: Str) -> Int? { Cell.years_since(date(start)).value_on(date(day)) }
 
 test "a year of service is complete on its anniversary" {
   expect years_between("2019-03-01", "2027-02-28") == 7
@@ -19,11 +19,15 @@ test "someone who hasn't started has no years of service" {
   expect years_between(each("2027-01-09", "2028-01-01", "9999-12-31"), "2027-01-08") == 0
 }
 
+fn Topic.value_of(self, text: Str, day: time.Date) -> Int {
+  @read_cell(text).value_on(day) else panic("that's blank")
+}
+
 // Returns the answers that people give, when each text is the cell of that many of them.
 fn answers(heading: Str, promised: Int, headcounts: [(Str, Int)]) -> List<Text> {
   day = date("2027-01-08")
   column = Topic.of_column(heading, headcounts.map(((text, _)) => text)) else panic("bad heading")
-  own_values = headcounts.map(((text, _)) => column.read_cell(text).value_on(day))
+  own_values = headcounts.map(((text, _)) => column.value_of(text, day))
 
   var values = List<Int>()
   for index, (_, count) in headcounts { values.grow_by(count, own_values[index]) }
@@ -97,8 +101,7 @@ test "years say which day they're true on" {
 fn placed(heading: Str, value: Str, promised: Int, headcounts: [(Str, Int)]) -> Text {
   day = date("2027-01-08")
   column = Topic.of_column(heading, headcounts.map(((text, _)) => text)) else panic("bad heading")
-  values =
-    headcounts.flat_map(((text, count)) => List.filled(count, column.read_cell(text).value_on(day)))
+  values = headcounts.flat_map(((text, count)) => List.filled(count, column.value_of(text, day)))
 
   asked = column.read_line(value) else return "bad value"
   line = column.place_line(asked, values.sorted(), promised) else return "withheld"
