@@ -259,20 +259,30 @@ fn pick_side(
   claim fits(caller, result.fact) and result.crowd >= promised
   claim result.crowd == crowd_size(list, released + [result.fact])
   spec everyone = crowd_on(list, released, about, day)
-  claim if everyone.blanks == 0
+  claim if everyone.values.is_empty() {
+    result.fact.answer is :unknown
+  } else if not must_share(everyone, promised)
       and list.topics[about].place_line(asked, everyone.values, promised) is some(placed) {
-    result.fact.answer is :side(given, _) and given == placed
+    if value_of(caller, about, day) is none {
+      result.fact.answer is :unknown
+    } else {
+      result.fact.answer is :side(given, _) and given == placed
+    }
   } else {
     result.fact.answer is :withheld
   }
 
   crowd = crowd_on(list, released, about, day)
   proof listed_values_count(list.employees, released, caller, about, day)
-  if crowd.blanks > 0 { return crowd.withheld(about, day) }
+  if crowd.values.is_empty() { return crowd.unknown(about, day) }
+
+  // What's withheld is withheld from the blanks too, or it would say that the caller has a value.
+  if crowd.must_hide_blanks(promised) { return crowd.withheld(about, day) }
   line = list.topics[about].place_line(asked, crowd.values, promised)
     else return crowd.withheld(about, day)
 
-  is_inside = line.has(caller.value(about, day) else panic("no cell is blank"))
+  own = caller.value(about, day) else return crowd.unknown(about, day)
+  is_inside = line.has(own)
   fact = Fact { about, day, answer: :side(line, is_inside) }
   proof values_count_the_crowd(list, released, fact, crowd.values)
   Preview { fact, crowd: line.count_side(crowd.values, is_inside) }
@@ -469,7 +479,8 @@ pub proof fn crowd_gets_the_same_preview(
 }
 
 // Anyone else in the crowd would have had the same line, or had the answer withheld as well. She
-// stays in the caller's crowd unless she's across that line, and then she has the same preview.
+// stays in the caller's crowd, and has the same preview, unless she's across that line or just one
+// of them has a blank cell.
 pub proof fn crowd_gets_the_same_line(
   list: Staff,
   released: [Fact],
@@ -487,6 +498,10 @@ pub proof fn crowd_gets_the_same_line(
       and pick_side(list, released, other, about, asked, day, promised) returns theirs {
     if fits_all(other, released + [hers.fact]) {
       theirs == hers
+    } else if value_of(caller, about, day) is none {
+      hers.fact.answer is :unknown and theirs.fact.answer is :side(_, _)
+    } else if value_of(other, about, day) is none {
+      hers.fact.answer is :side(_, _) and theirs.fact.answer is :unknown
     } else {
       hers.fact.answer is :side(line, is_inside)
         and theirs.fact.answer == :side(line, not is_inside)

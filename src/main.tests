@@ -560,7 +560,7 @@ fn with_pat_and(list: Str, scenario: fn()) {
 
 // Pat takes a new call from this employee, and hangs up after `scenario`.
 fn in_call(id: Str, scenario: fn()) {
-  expect call(id) == "WAITING\n"
+  expect send(id, "CALL {token(id)}").lines()[2..] == ["WAITING"]
   expect send("pat", "NEXT") == "OK\nCONNECTED\n" and receive(id) == "CONNECTED pat\n"
   scenario()
   expect send("pat", "HANGUP") == "OK\nENDED\n" and receive(id) == "ENDED\n"
@@ -760,9 +760,64 @@ test "a blank cell is answered as unknown, which uses up an ASK's topic" with sc
     in_call("oli", () => {
       expect_release("oli", "ASK grade", 3, "grade unknown")
       expect send("pat", "ASK grade") == "ERROR already-answered\n"
+      expect put("oli", "CHECK grade 4").text == "PREVIEW 3 grade unknown"
     })
 
     expect_previews([("ann", "ASK grade", "6 grade 3")])
+  })
+}
+
+test "a check that's answered as unknown doesn't use up its topic" with scenarios {
+  with_pat_and(staff_with_gaps(), () => in_call("pia", () => {
+    expect put("pia", "CHECK grade 4").text == "PREVIEW 3 grade unknown"
+    expect send("pia", "DECLINE grade") == "OK\n" and receive("pat") == "DECLINED grade\n"
+    expect_release("pia", "CHECK grade 4", 3, "grade unknown")
+    expect put("pia", "ASK grade").text == "PREVIEW 3 grade unknown"
+  }))
+}
+
+test "a blank is on neither side of a check's line, whether that stays or moves" with scenarios {
+  with_pat_and(staff_with_gaps(), () => expect_previews([
+    ("ann", "CHECK grade 4", "6 grade under 4"),
+    ("bea", "CHECK grade 4", "11 grade 4 or more"),
+    ("ann", "CHECK grade 9", "14 grade under 7"),
+    ("raj", "CHECK grade 9", "3 grade unknown"),
+    ("ann", "CHECK grade 20", "17 grade under 20"),
+    ("raj", "CHECK grade 20", "3 grade unknown"),
+    ("ann", "CHECK office North", `9 office "North"`),
+    ("ida", "CHECK office North", `8 office not "North"`),
+    ("lee", "CHECK service 5", "5 service under 5 years on 2027-01-09"),
+    ("tia", "CHECK service 5", "3 service unknown"),
+  ]))
+}
+
+test "approving unknown leaves only the blanks in the crowd" with scenarios {
+  with_pat_and(staff_with_gaps(), () => in_call("sam", () => {
+    expect_release("sam", "CHECK office North", 3, "office unknown")
+    expect_release("sam", "ASK service", 3, "service unknown")
+    expect put("sam", "ASK grade").text == "PREVIEW 3 grade 3 to 6"
+  }))
+}
+
+test "unknown can't be checked for" with scenarios {
+  with_pat_and(staff_with_gaps(), () => in_call("tia", () => {
+    expect send("pat", "CHECK {each("grade", "office", "service")} unknown") == "ERROR bad-value\n"
+  }))
+}
+
+test "a name that's really unknown is quoted, and a whole column may be blank" with scenarios {
+  list = "id,team,band:number\nann,unknown,\nbea,unknown,\ncal,unknown,\ndev,,\neve,,\nfay,,\n"
+  with_staff(list, ids_in(list), () => {
+    _ = send("pat", "ADVISE {token("pat")}")
+    for at, id in ids_in(list) {
+      team = if at < 3 { `3 team "unknown"` } else { "3 team unknown" }
+      expect_previews([
+        (id, "ASK team", team),
+        (id, "CHECK team unknown", team),
+        (id, "ASK band", "6 band unknown"),
+        (id, "CHECK band 1", "6 band unknown"),
+      ])
+    }
   })
 }
 
@@ -796,6 +851,24 @@ test "a lone blank shares the last answer to an ASK, and changes no other" with 
       expect_release("oli", "ASK grade", 4, "grade 7 to 9 or unknown")
       expect send("pat", "ASK grade") == "ERROR already-answered\n"
     })
+  })
+}
+
+test "a lone blank has a check withheld from everyone, until she's left out" with scenarios {
+  with_pat_and("{demo_staff}{olis_row}\n", () => {
+    expect_previews([("oli", "CHECK grade 4", "15 grade withheld")])
+    in_call("ida", () => {
+      expect_release("ida", "CHECK grade 4", 15, "grade withheld")
+      expect_release("ida", "CHECK office North", 6, `office not "North"`)
+      expect_release("ida", "CHECK grade 20", 6, "grade under 20")
+    })
+  })
+}
+
+test "a check that has no safe line is withheld from the blanks too" with scenarios {
+  list = "{staff_with_gaps()}\nvic,Peru,3,2020-01-06\n"
+  with_pat_and(list, () => {
+    expect_previews([(each("ann", "sam", "vic"), "CHECK office Peru", "21 office withheld")])
   })
 }
 
