@@ -46,7 +46,15 @@ fn call(people: [Person], id: Int, promised: Promise, steps: [Step]) -> List<Tex
       expect words == plain_model.answer_check(people, id, told, subject.name, text, day, promised)
     } else {
       expect words.starts_with("{subject.name} ") and not words.ends_with(" withheld")
-      expect subject is not :service or words.ends_with(" on {day}")
+      expect subject is not :service
+        or words == "service unknown"
+        or words.trim_suffix(" or unknown").ends_with(" on {day}")
+    }
+
+    if people[id].is_blank(subject.name) {
+      expect words.ends_with(" unknown") or words.ends_with(" withheld")
+    } else if not people.any(each => each.is_blank(subject.name)) {
+      expect not words.ends_with(" unknown")
     }
 
     expect is_true_of(people[id], words)
@@ -124,7 +132,11 @@ test "the same holds when checks are mixed in, and their lines fall where a plai
   var rng = random.new(seed)
   promised: Promise = 2 + rng.below(3)
   people = plain_model.awkward_firm(edit rng, promised + rng.below(24))
-  steps = List.filled_by(7, _ => {
+  check_every_caller(people, promised, mixed_steps(edit rng, people))
+}
+
+fn mixed_steps(edit rng: random.Rng, people: [Person]) -> List<Step> {
+  List.filled_by(7, _ => {
     subject = Subject.all[rng.below(3)]
     value = plain_model.value_to_check(people, subject.name, u8(rng.below(256)))
     Step {
@@ -134,8 +146,48 @@ test "the same holds when checks are mixed in, and their lines fall where a plai
       day: plain_model.awkward_day(edit rng, 2027 + rng.below(2)),
     }
   })
+}
 
-  check_every_caller(people, promised, steps)
+test "the same holds when cells are blank" (seed: u64) {
+  var rng = random.new(seed)
+  promised: Promise = 2 + rng.below(3)
+  var people = plain_model.awkward_firm(edit rng, promised + rng.below(30))
+  plain_model.leave_gaps(edit rng, edit people)
+  check_every_caller(people, promised, mixed_steps(edit rng, people))
+}
+
+fn first_answers(people: [Person], promised: Promise, subject: Subject) -> List<Text> {
+  List.filled_by(people.size, id => call(people, id, promised, asked_today([(subject, true)]))[0])
+}
+
+test "an ASK is answered as if the blanks weren't there, and one answer at most takes them in" (
+  seed: u64,
+  subject: Subject,
+) {
+  var rng = random.new(seed)
+  promised: Promise = 2 + rng.below(3)
+  var people = plain_model.awkward_firm(edit rng, promised + rng.below(24))
+  plain_model.leave_gaps(edit rng, edit people)
+  on_record = people.filter(each => not each.is_blank(subject.name))
+  blanks = people.size - on_record.size
+
+  answers = first_answers(people, promised, subject)
+  unknown = "{subject.name} unknown"
+  if on_record.is_empty() or min(blanks, on_record.size) >= promised {
+    expect answers.count(words => words == unknown) == blanks
+    expect not answers.any(words => words.ends_with(" or unknown"))
+  } else {
+    expect Set.of(answers.filter(words => words.ends_with(" or unknown"))).size == min(blanks, 1)
+  }
+
+  if on_record.size >= promised {
+    var theirs = List<Text>()
+    for id, words in answers {
+      if not people[id].is_blank(subject.name) { theirs.push(words.trim_suffix(" or unknown")) }
+    }
+
+    expect theirs == first_answers(on_record, promised, subject)
+  }
 }
 
 // ## Examples

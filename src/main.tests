@@ -1054,7 +1054,18 @@ test "an adviser gets the same bytes from everyone who fits the approved facts" 
   ending: Ending,
 ) with scenarios {
   var rng = random.new(seed)
-  people = plain_model.awkward_firm(edit rng, 6 + rng.below(8))
+  check_every_transcript(plain_model.awkward_firm(edit rng, 6 + rng.below(8)), moves, ending)
+}
+
+test "she also does when some of their cells are blank" (seed: u64, moves: Moves, ending: Ending)
+    with scenarios {
+  var rng = random.new(seed)
+  var people = plain_model.awkward_firm(edit rng, 6 + rng.below(8))
+  plain_model.leave_gaps(edit rng, edit people)
+  check_every_transcript(people, moves, ending)
+}
+
+fn check_every_transcript(people: [Person], moves: [Move], ending: Ending) {
   with_firm(people, () => {
     _ = send("pat", "ADVISE {token("pat")}")
     since = checkpoint()

@@ -3,7 +3,16 @@
 import random
 import time
 
-pub data Person { office: Text, grade: Int, start: time.Date }
+pub data Person { office: Text?, grade: Int?, start: time.Date? }
+
+pub fn Person.is_blank(self, topic: Str) -> Bool {
+  match topic {
+    "office" => @office is none
+    "grade" => @grade is none
+    "service" => @start is none
+    else => panic("not a topic")
+  }
+}
 
 pub fn date(text: Str) -> time.Date { time.Date.parse(text) else panic("not a date") }
 
@@ -11,7 +20,10 @@ pub fn date(text: Str) -> time.Date { time.Date.parse(text) else panic("not a da
 pub fn staff_file(people: [Person]) -> Text {
   var text = "id,office,grade:number,service:since\n"
   for id, each in people {
-    text.add("{id},\"{each.office.replace("\"", "\"\"")}\",{each.grade},{each.start}\n")
+    office = each.office.map(name => name.replace(`"`, `""`)) else ""
+    grade = each.grade.map(value => "{value}") else ""
+    start = each.start.map(day => "{day}") else ""
+    text.add("{id},\"{office}\",{grade},{start}\n")
   }
 
   text
@@ -26,19 +38,25 @@ pub fn count_fitting(people: [Person], facts: [Text]) -> Int {
 pub fn is_true_of(person: Person, words: Str) -> Bool {
   match words.cut(' ') {
     ("office" | "grade" | "service", some("withheld")) => true
+    (topic, some("unknown")) => person.is_blank(topic)
+    (topic, _) if words.strip_suffix(" or unknown") is some(rest) =>
+      person.is_blank(topic) or is_true_of(person, rest)
     ("office", some(names)) if names.strip_prefix("not ") is some(name) =>
-      not is_true_of(person, "office {name}")
+      person.office is not none and not is_true_of(person, "office {name}")
     ("office", some(names)) => read_names(names).any(name => works_in(person, name))
-    ("grade", some(range)) => is_in_range(person.grade, range)
+    ("grade", some(range)) => person.grade is some(grade) and is_in_range(grade, range)
     ("service", some(answer)) => {
       (range, day) = answer.cut_text(" years on ")
-      is_in_range(count_anniversaries(person.start, date(day else panic("no day"))), range)
+      start = person.start else return false
+      is_in_range(count_anniversaries(start, date(day else panic("no day"))), range)
     }
     else => panic("not a fact")
   }
 }
 
-fn works_in(person: Person, name: Str) -> Bool { "{person.office}/".starts_with("{name}/") }
+fn works_in(person: Person, name: Str) -> Bool {
+  person.office is some(office) and "{office}/".starts_with("{name}/")
+}
 
 fn number(text: Str) -> Int { text.to_int() else panic("not a number") }
 
@@ -98,12 +116,16 @@ pub fn answer_check(
   promised: Int,
 ) -> Text {
   crowd = people.filter(person => facts.all(words => is_true_of(person, words)))
+  unknown = "{topic} unknown"
+  if count_fitting(crowd, [unknown]) == crowd.size { return unknown }
+
   for tried, line in [copy value] + other_lines(crowd, topic, value, day) {
     (yes, no) = sides(topic, line, day)
-    count = count_fitting(crowd, [yes])
-    smaller = min(count, crowd.size - count)
-    if smaller >= promised or (tried == 0 and smaller == 0) {
-      return if is_true_of(people[id], yes) { yes } else { no }
+    answers = [yes, no, unknown]
+    counts = answers.map(words => count_fitting(crowd, [words]))
+    is_safe = counts.all(count => count == 0 or count >= promised)
+    if is_safe and (tried == 0 or min(counts[0], counts[1]) > 0) {
+      return answers.first_where(words => is_true_of(people[id], words)) else panic("one is true")
     }
   }
 
@@ -118,10 +140,10 @@ fn other_lines(crowd: [Person], topic: Str, value: Str, day: time.Date) -> List<
   }
 
   // Nobody changes sides except as the line reaches her value, or passes it.
-  values = crowd.map(person => if topic == "grade" {
+  values = crowd.filter_map(person => if topic == "grade" {
     person.grade
   } else {
-    count_anniversaries(person.start, day)
+    count_anniversaries(try person.start, day)
   })
 
   lines = values + values.filter_map(each => each.checked_add(1))
@@ -140,13 +162,15 @@ fn sides(topic: Str, line: Str, day: time.Date) -> (Text, Text) {
 }
 
 // Returns one of the values that this firm can be checked for. Most are near somebody's own.
+// Somebody has to have an office.
 pub fn value_to_check(people: [Person], topic: Str, choice: u8) -> Text {
   person = people[Int(choice) % people.size]
   shift = Int(choice) / people.size % 3
-  parts = person.office.split('/').list()
+  offices = people.filter_map(each => each.office)
+  parts = offices[Int(choice) % offices.size].split('/').list()
   match topic {
     "office" => parts[..max(parts.size - shift, 1)].join("/")
-    "grade" => "{person.grade.checked_add(shift - 1) else 0}"
+    "grade" => "{(person.grade else 0).checked_add(shift - 1) else 0}"
     else => "{Int(choice) % 7 - 1}"
   }
 }
@@ -171,6 +195,8 @@ const name_parts: List<Text> = [
   "Kew",
   "Kew, Mill St",
   "Zürich",
+  "unknown",
+  "Kew or unknown",
 ]
 
 const grades: List<Int> = [Int.min_value(), -11, -10, -2, -1, 0, 1, 2, 9, 10, Int.max_value()]
@@ -189,6 +215,16 @@ pub fn awkward_firm(edit rng: random.Rng, size: Int) -> List<Person> {
     grade: grades[rng.below(grades.size)],
     start: awkward_day(edit rng, 2023 + rng.below(7)),
   })
+}
+
+// Blanks a few, some or most of the cells in each column, apart from the first person's office.
+pub fn leave_gaps(edit rng: random.Rng, edit people: List<Person>) {
+  percents = List.filled_by(3, _ => [0, 10, 30, 50, 90, 100][rng.below(6)])
+  for id, edit person in people {
+    if rng.below(100) < percents[0] and id > 0 { person.office = none }
+    if rng.below(100) < percents[1] { person.grade = none }
+    if rng.below(100) < percents[2] { person.start = none }
+  }
 }
 
 fn awkward_offices(edit rng: random.Rng) -> List<Text> {
