@@ -25,10 +25,13 @@ columns = {
     "office": lambda n: "HQ" if n < SIZE * 0.9 else f"region {n % 20}/office {n % 997}",
     "pay:number": lambda n: n,
     "service:since": lambda n: f"{1985 + n * 41 // SIZE}-06-01",
+    # The first caller's cell is blank in both. In one she has company, and in the other she hasn't.
+    "bonus:number": lambda n: "" if n < SIZE * 0.1 else n,
+    "desk:number": lambda n: "" if n == 0 else n,
 }
 
 # Each of these lines has far more people on one side, and some callers on each.
-checks = ["team team 0", "unit division 0", "office HQ", "pay 1", "service 3"]
+checks = ["team team 0", "unit division 0", "office HQ", "pay 1", "service 3", "bonus 1", "desk 1"]
 questions = [f"ASK {heading.split(':')[0]}" for heading in columns] + [f"CHECK {each}" for each in checks]
 
 
