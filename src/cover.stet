@@ -40,6 +40,12 @@ fn Fact.fits(self, employee: Employee) -> Bool {
 
 // The caller's preview and the adviser's copy both use these words, such as `grade 3 to 5`.
 pub fn Fact.words(self, list: Staff) -> Text {
+  // Words that have to be true of a blank never say that there's a value.
+  spec name = list.topics[@about].name
+  claim if allows_blank(@answer) {
+    result == name + " unknown" or result == name + " withheld" or result.ends_with(" or unknown")
+  }
+
   column = list.topics[@about]
   answer = match @answer {
     :one_of(values, false) => column.describe(values, @day)
@@ -181,6 +187,13 @@ fn preview_for(
   claim result.fact.about == question.about and result.fact.day == day
   claim fits(caller, result.fact) and result.crowd >= promised
   claim result.crowd == crowd_size(list, released + [result.fact])
+
+  // A blank is never passed off as a value, and nothing is unknown in a crowd that has no blanks.
+  claim if caller.cells.get(question.about) is some(:blank) { allows_blank(result.fact.answer) }
+  claim if listed_blanks(list.employees, released, question.about, day) == 0 {
+    result.fact.answer is not :unknown | :one_of(_, true)
+  }
+
   claim match question.line {
     none => result == widen(list, released, caller, question.about, day, promised)
     some(asked) => result == pick_side(list, released, caller, question.about, asked, day, promised)
@@ -226,6 +239,7 @@ fn widen(
 
   crowd = crowd_on(list, released, about, day)
   proof listed_values_count(list.employees, released, caller, about, day)
+  proof values_count_the_crowd(list, released, Fact { about, day, answer: :unknown }, crowd)
   last = crowd.values.last() else return crowd.unknown(about, day)
 
   // A group is found even for a blank that won't need one, or an adviser could time the difference.
@@ -240,7 +254,9 @@ fn widen(
   size = group.size + if or_unknown { crowd.blanks } else { 0 }
   group.dedup()
   fact = Fact { about, day, answer: :one_of(group, or_unknown) }
-  proof group_is_the_crowd(list, released, caller, fact, everyone.values, cuts, promised)
+  proof widening.group_hides_caller(crowd.values, own else last, cuts, promised)
+  proof answer_counts_group(fact.answer, crowd.values, own else last, cuts, promised)
+  proof values_count_the_crowd(list, released, fact, crowd)
   Preview { fact, crowd: size }
 }
 
@@ -274,6 +290,8 @@ fn pick_side(
 
   crowd = crowd_on(list, released, about, day)
   proof listed_values_count(list.employees, released, caller, about, day)
+  proof values_count_the_crowd(list, released, Fact { about, day, answer: :unknown }, crowd)
+  proof values_count_the_crowd(list, released, Fact { about, day, answer: :withheld }, crowd)
   if crowd.values.is_empty() { return crowd.unknown(about, day) }
 
   // What's withheld is withheld from the blanks too, or it would say that the caller has a value.
@@ -284,7 +302,7 @@ fn pick_side(
   own = caller.value(about, day) else return crowd.unknown(about, day)
   is_inside = line.has(own)
   fact = Fact { about, day, answer: :side(line, is_inside) }
-  proof values_count_the_crowd(list, released, fact, crowd.values)
+  proof values_count_the_crowd(list, released, fact, crowd)
   Preview { fact, crowd: line.count_side(crowd.values, is_inside) }
 }
 
@@ -293,9 +311,7 @@ fn pick_side(
 data Crowd { values: List<Int>, blanks: Size }
 
 fn crowd_on(list: Staff, released: [Fact], about: TopicId, day: time.Date) -> Crowd {
-  claim result.values.is_sorted()
-    and is_permutation(result.values, listed_values(list.employees, released, about, day))
-  claim result.blanks == listed_blanks(list.employees, released, about, day)
+  claim result.values.is_sorted() and is_crowd(result, list, released, about, day)
 
   var values = List<Int>(), blanks = 0
   for done, employee in list.employees {
@@ -346,6 +362,17 @@ spec fn fits(employee: Employee, fact: Fact) -> Bool {
   }
 }
 
+spec fn is_crowd(
+  crowd: Crowd,
+  list: Staff,
+  released: [Fact],
+  about: TopicId,
+  day: time.Date,
+) -> Bool {
+  is_permutation(crowd.values, listed_values(list.employees, released, about, day))
+    and crowd.blanks == listed_blanks(list.employees, released, about, day)
+}
+
 spec fn must_share(crowd: Crowd, promised: Int) -> Bool {
   crowd.blanks > 0 and (crowd.blanks < promised or crowd.values.size < promised)
 }
@@ -382,40 +409,30 @@ spec fn listed_blanks(
 
 // ## Lemmas
 
-// Carries what's proved of a group of values over to the employees who have them.
-proof fn group_is_the_crowd(
-  list: Staff,
-  released: [Fact],
-  caller: Employee,
-  fact: Fact,
+// An answer that lists a group's values is true of just as many values as the group has.
+proof fn answer_counts_group(
+  answer: Answer,
   values: [Int],
+  own: Int,
   cuts: [widening.Cut],
   promised: Int,
 ) {
-  spec own = value_of(caller, fact.about, fact.day) else 0
   spec group = widening.group_of(values, own, cuts, promised)
-  spec listed = listed_values(list.employees, released, fact.about, fact.day)
 
-  require list.employees.has(caller) and fits_all(caller, released)
-  require crowd_size(list, released) >= promised and is_permutation(values, listed)
-  require every value: Int { allows(fact.answer, value) == group.has(value) }
+  require every value: Int { allows(answer, value) == group.has(value) }
 
-  claim fits(caller, fact) and group.size >= promised
-  claim group.size == crowd_size(list, released + [fact])
+  claim group.size == values.count(value => allows(answer, value))
 
-  listed_values_count(list.employees, released, caller, fact.about, fact.day)
-  widening.group_hides_caller(values, own, cuts, promised)
   widening.group_is_whole(values, own, cuts, promised)
-  count_same(values, value => group.has(value), value => allows(fact.answer, value))
-  values_count_the_crowd(list, released, fact, values)
+  count_same(values, value => group.has(value), value => allows(answer, value))
 }
 
-proof fn values_count_the_crowd(list: Staff, released: [Fact], fact: Fact, values: [Int]) {
-  spec listed = listed_values(list.employees, released, fact.about, fact.day)
+proof fn values_count_the_crowd(list: Staff, released: [Fact], fact: Fact, crowd: Crowd) {
+  require is_crowd(crowd, list, released, fact.about, fact.day)
 
-  require is_permutation(values, listed)
-
-  claim crowd_size(list, released + [fact]) == values.count(value => allows(fact.answer, value))
+  claim crowd_size(list, released + [fact])
+    == crowd.values.count(value => allows(fact.answer, value))
+      + if allows_blank(fact.answer) { crowd.blanks } else { 0 }
 
   fact_counts_values(list.employees, released, fact)
 }
@@ -436,12 +453,34 @@ proof fn listed_values_count(
   claim listed_values(employees, released, about, day).size
       + listed_blanks(employees, released, about, day)
     == employees.count(each => fits_all(each, released))
+
+  crowd_is_values_and_blanks(employees, released, about, day)
+}
+
+proof fn crowd_is_values_and_blanks(
+  employees: [Employee],
+  released: [Fact],
+  about: TopicId,
+  day: time.Date,
+) {
+  claim listed_values(employees, released, about, day).size
+      + listed_blanks(employees, released, about, day)
+    == employees.count(each => fits_all(each, released))
+
+  if employees.size > 0 {
+    crowd_is_values_and_blanks(employees[..employees.size - 1], released, about, day)
+  }
 }
 
 proof fn fact_counts_values(employees: [Employee], released: [Fact], fact: Fact) {
   claim employees.count(each => fits_all(each, released + [fact]))
     == listed_values(employees, released, fact.about, fact.day)
-      .count(value => allows(fact.answer, value))
+        .count(value => allows(fact.answer, value))
+      + if allows_blank(fact.answer) {
+        listed_blanks(employees, released, fact.about, fact.day)
+      } else {
+        0
+      }
 
   if employees.size > 0 {
     fact_counts_values(employees[..employees.size - 1], released, fact)

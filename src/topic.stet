@@ -53,7 +53,7 @@ fn completed_years(start: time.Date, day: time.Date) -> Int {
 pub fn Topic.of_column(heading: Str, texts: [Str]) -> Topic? {
   claim if result is some(made) and made.kind is :names {
     every text in texts {
-      text.is_empty() or any path in made.paths { path == text }
+      (any path in made.paths { path == text }) == not text.is_empty()
     }
   }
 

@@ -177,11 +177,12 @@ spec fn is_in_one(value: Int, groups: [Group]) -> Bool {
   any group in groups { group.has(value) }
 }
 
-// The group has the caller in it, and is as large as was promised.
+// The group has the caller in it, and is as large as was promised, unless it has all the values.
 pub proof fn group_hides_caller(values: [Int], own: Int, cuts: [Cut], promised: Int) {
-  require values.has(own) and values.size >= promised
+  require values.has(own)
   claim group_of(values, own, cuts, promised).has(own)
   claim group_of(values, own, cuts, promised).size >= promised
+    or group_of(values, own, cuts, promised) == values
 
   if cuts.size > 0 {
     group_hides_caller(values, own, cuts[..cuts.size - 1], promised)
