@@ -424,6 +424,8 @@ proof fn answer_counts_group(
   claim group.size == values.count(value => allows(answer, value))
 
   widening.group_is_whole(values, own, cuts, promised)
+
+  // The group and the answer pick out the same values, so they count the same.
   count_same(values, value => group.has(value), value => allows(answer, value))
 }
 
