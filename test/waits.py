@@ -3,6 +3,7 @@
 
 Work takes no time in a simulation, so this needs the built relay.
 """
+import math
 import os
 import pathlib
 import random
@@ -17,11 +18,10 @@ cpus = sorted(os.sched_getaffinity(0))
 rng = random.Random(1)
 
 
-def office(n):
-    return "HQ" if n < HQ_SIZE else f"Region {n % 7}/County {n % 49}/Town {n % 343}/Site {n}"
+def write_files(hq):
+    def office(n):
+        return hq if n < HQ_SIZE else f"Region {n % 7}/County {n % 49}/Town {n % 343}/Site {n}"
 
-
-def write_files():
     rows = (f"e{n},{office(n)},{n % 2 + 1}\n" for n in range(SIZE))
     pathlib.Path("staff.csv").write_text("id,office,grade:number\n" + "".join(rows))
     pathlib.Path("callers").write_text("".join(f"e{n} 0 secret-token-of-e{n}\n" for n in range(SIZE)))
@@ -39,9 +39,15 @@ def wait_for(client, word):
     return line
 
 
-def sign_in(line):
-    peer = socket.create_connection(("127.0.0.1", port), timeout=60)
+def sign_in(line, is_narrow=False):
+    """A narrow connection has a real network's packets, and a long preview doesn't fit in it."""
+    peer = socket.socket()
+    peer.settimeout(60)
     peer.setsockopt(socket.IPPROTO_TCP, socket.TCP_NODELAY, 1)
+    if is_narrow:
+        peer.setsockopt(socket.IPPROTO_TCP, socket.TCP_MAXSEG, 1400)
+        peer.setsockopt(socket.SOL_SOCKET, socket.SO_RCVBUF, 16_000)
+    peer.connect(("127.0.0.1", port))
     client = peer.makefile("rwb")
     tell(client, line)
     wait_for(client, "TOPICS")
@@ -58,19 +64,19 @@ def quieten(relay):
             pass  # A helper thread has just ended.
 
 
-def longest_wait(adviser):
-    start = last = time.perf_counter()
-    longest = 0
-    while last < start + 0.03:
+def gather_clues(adviser):
+    times = [time.perf_counter()]
+    while times[-1] < times[0] + 0.03:
         tell(adviser, "x")
         assert adviser.readline() == b"ERROR bad-command\n"
-        now = time.perf_counter()
-        longest, last = max(longest, now - last), now
-    return longest
+        times.append(time.perf_counter())
+    longest, began = max((end - start, start - times[0]) for start, end in zip(times, times[1:]))
+    return {"her longest wait": longest, "when that wait began": began, "how many replies came": len(times)}
 
 
-def hold_call(relay, adviser, employee):
-    with sign_in(f"CALL secret-token-of-e{employee}") as caller:
+def hold_call(relay, adviser, employee, is_narrow):
+    """Returns the adviser's clues, and whether the caller's answer was the short one."""
+    with sign_in(f"CALL secret-token-of-e{employee}", is_narrow) as caller:
         tell(adviser, "NEXT")
         wait_for(adviser, "CONNECTED")
         tell(adviser, "CHECK grade 2")
@@ -80,39 +86,57 @@ def hold_call(relay, adviser, employee):
         quieten(relay)
         tell(adviser, "ASK office")
         wait_for(adviser, "OK")
-        wait = longest_wait(adviser)
+        clues = gather_clues(adviser)
 
-        preview = wait_for(caller, "PREVIEW")
-        assert preview.startswith('PREVIEW 45000 office "HQ" code') == (employee < HQ_SIZE), preview
+        is_short = wait_for(caller, "PREVIEW").startswith("PREVIEW 45000 ")
+        assert is_short == (employee < HQ_SIZE)
         tell(adviser, "HANGUP")
         wait_for(adviser, "ENDED")
-        return wait
+        return clues, is_short
 
 
-def count_right(calls, threshold, is_hq_under):
-    return sum(((wait <= threshold) == is_hq_under) == is_hq for is_hq, wait in calls)
+def hold_calls(count, promise, hq, is_narrow):
+    write_files(hq)
+    os.sched_setaffinity(0, cpus)
+    relay = subprocess.Popen(
+        [os.environ["PROGRAM"], f"--listen=127.0.0.1:{port}", f"--promise={promise}", "--staff=staff.csv"]
+        + ["--caller-tokens=callers", "--adviser-tokens=advisers"],
+        env={**os.environ, "PLAINTEXT": "1"},
+        stdout=subprocess.PIPE,
+    )
+    try:
+        assert relay.stdout.readline().startswith(b"listening"), "the relay didn't start"
+        adviser = sign_in("ADVISE secret-token-of-pat")
+        places = rng.sample([range(1, HQ_SIZE, 2), range(HQ_SIZE + 1, SIZE, 2)] * (count // 2), count)
+        return [hold_call(relay, adviser, rng.choice(place), is_narrow) for place in places]
+    finally:
+        relay.kill()
+        relay.wait()
 
 
-write_files()
-relay = subprocess.Popen(
-    [os.environ["PROGRAM"], f"--listen=127.0.0.1:{port}", "--promise=500", "--staff=staff.csv"]
-    + ["--caller-tokens=callers", "--adviser-tokens=advisers"],
-    env={**os.environ, "PLAINTEXT": "1"},
-    stdout=subprocess.PIPE,
-)
-try:
-    assert relay.stdout.readline().startswith(b"listening"), "the relay didn't start"
-    adviser = sign_in("ADVISE secret-token-of-pat")
-    calls = []
-    for is_hq in rng.sample([True, False] * 150, 300):
-        employee = rng.randrange(1, HQ_SIZE, 2) if is_hq else rng.randrange(HQ_SIZE + 1, SIZE, 2)
-        calls.append((is_hq, hold_call(relay, adviser, employee)))
+def count_right(calls, clue, threshold, is_short_under):
+    return sum(((clues[clue] <= threshold) == is_short_under) == is_short for clues, is_short in calls)
 
-    rules = [(wait, is_hq_under) for _, wait in calls[:100] for is_hq_under in (True, False)]
-    best = max(rules, key=lambda rule: count_right(calls[:100], *rule))
 
-    # By luck alone, she'd be right more often than this in one run of a million.
-    right = count_right(calls[100:], *best)
-    assert right <= 133, f"the adviser told who was at HQ in {right} of 200 calls"
-finally:
-    relay.kill()
+def find_leaks(count, promise, hq="HQ", is_narrow=False):
+    """For each clue, she takes the best threshold from a third of the calls, and tries it on the rest."""
+    calls = hold_calls(count, promise, hq, is_narrow)
+    known, rest = calls[: count // 3], calls[count // 3 :]
+
+    # By luck alone, she'd be right more often than this in about one try of a million.
+    luck = len(rest) / 2 + 2.36 * math.sqrt(len(rest))
+    for clue in calls[0][0]:
+        rules = [(clues[clue], is_short_under) for clues, _ in known for is_short_under in (True, False)]
+        right = count_right(rest, clue, *max(rules, key=lambda rule: count_right(known, clue, *rule)))
+        if right > luck:
+            yield f"{promise=} {hq=} {is_narrow=}: {clue} told her the answer in {right} of {len(rest)} calls"
+
+
+# With the larger promise, an answer takes milliseconds to put into words, and is 217 KB to send.
+leaks = [
+    *find_leaks(300, promise=500),
+    *find_leaks(90, promise=5000),
+    *find_leaks(90, promise=5000, is_narrow=True),
+    *find_leaks(90, promise=5000, hq=""),
+]
+assert not leaks, "\n".join(leaks)
