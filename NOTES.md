@@ -17,6 +17,7 @@
 10. Unless I approve it, a check tells my adviser nothing about me or my crowd. The owner accepts that its speed may hint at the crowd's size.
 11. If my cell is blank, my adviser is never told that I have a value there.
 12. A staff list with no blank cells gets exactly the answers that it got before blanks were accepted.
+13. A question that I leave open doesn't tell my adviser my answer. README.md's "What it can't hide" gives the differences in timing that remain.
 
 ## Other rules
 - The relay doesn't start unless every employee has a token, and every caller's token is an employee's. Someone who can't call would hide nobody.

@@ -8,7 +8,7 @@ import time
 import ./protocol { Question, Refusal }
 import ./setup { Promise }
 import ./staff { Employee, Staff, TopicId }
-import ./topic { Line }
+import ./topic { Line, Topic }
 import ./widening
 
 pub type Answer =
@@ -61,8 +61,16 @@ pub fn Fact.words(self, list: Staff) -> Text {
 // `crowd` is the number of employees who would fit everything, once this fact was released too.
 pub type Preview { pub readonly fact: Fact, pub readonly crowd: Size }
 
-// She approves a preview by repeating its code, which she can only know by reading it.
-pub type Offer { pub readonly preview: Preview, pub readonly code: Text }
+// The caller's preview in words, with the size of the longest words that anyone in her crowd gets.
+pub type Worded {
+  pub readonly preview: Preview,
+  pub readonly words: Text,
+  pub readonly longest: Size,
+}
+
+// She approves a preview by repeating its code, which she can only know by reading it. The preview
+// is frozen because an adviser could time a copy of it.
+pub type Offer { pub readonly worded: Frozen<Worded>, pub readonly code: Text }
 
 // Only `Cover.approve` makes one, and the switchboard carries no other kind of fact.
 pub type Approved { pub readonly fact: Fact }
@@ -80,7 +88,7 @@ pub unique type Cover {
   claim fits_all(@caller, @released)
   claim crowd_size(@staff, @released) >= @promised
   // That will still be so if she approves what's on offer, whose crowd is counted exactly.
-  claim if @offered?.preview is some(preview) {
+  claim if @offered?.worded.preview is some(preview) {
     fits(@caller, preview.fact)
       and preview.crowd >= @promised
       and preview.crowd == crowd_size(@staff, @released + [preview.fact])
@@ -105,13 +113,14 @@ pub fn Cover.new(take list: Frozen<Staff>, id: Str, promised: Promise) -> Cover?
 // Works out the answer to a question, and holds it until the caller approves or declines it.
 // Returns none if the task is canceled first.
 pub fn Cover.offer(edit self, question: Question, day: time.Date) -> Offer? {
-  claim if result?.preview is some(preview) {
+  claim if result?.worded.preview is some(preview) {
     preview.fact.about == question.about and preview.fact.day == day
   }
 
-  claim if result?.preview is some(preview) {
-    preview_for(@staff, @released, @caller, question, day, @promised) returns _
-      and preview == preview_for(@staff, @released, @caller, question, day, @promised)
+  claim if result is some(offer) {
+    every_preview(@staff, @released, question, day, @promised) returns _
+      and every_preview(@staff, @released, question, day, @promised).has(offer.worded.preview)
+      and offer.worded.words == offer.worded.preview.fact.words(@staff)
   }
 
   // The code is six digits, drawn once for this offer from all that there are.
@@ -125,27 +134,36 @@ pub fn Cover.offer(edit self, question: Question, day: time.Date) -> Offer? {
   claim @offered == result and @is_like(old self) and @released == old @released
 
   // With a long staff list, this would hold up the other connections.
-  computed = cores.compute(() => @preview(question, day))
+  computed = cores.compute(() => Frozen.of(@pick_preview(question, day)))
   code = clock.random_id(1_000_000).zero_pad(6)
-  @offered = computed.map(preview => Offer { preview, code })
+  @offered = computed.map(worded => Offer { worded, code })
   @offered
 }
 
-// This is a method so that it can assume the claims on Cover, which the closure above can't.
-fn Cover.preview(self, question: Question, day: time.Date) -> Preview {
-  preview_for(@staff, @released, @caller, question, day, @promised)
+// An adviser can time this, so every preview is put into words, and each is looked at.
+fn Cover.pick_preview(self, question: Question, day: time.Date) -> Worded {
+  var previews = every_preview(@staff, @released, question, day, @promised)
+  var words = previews.map(preview => preview.fact.words(@staff))
+
+  var own = 0, longest: Size = 0
+  for at, preview in previews {
+    if preview.fact.fits(@caller) { own = at }
+    longest = max(longest, words[at].size)
+  }
+
+  Worded { preview: previews.swap_remove(own), words: words.swap_remove(own), longest }
 }
 
 // Releases what's on offer, if it's about this topic and has this code.
 pub fn Cover.approve(edit self, about: TopicId, code: Text?) -> Approved fails Refusal {
   claim @is_like(old self)
   claim if fails { @released == old @released and @offered == old @offered }
-  claim if old @offered is some(offer) and offer.preview.fact.about == about {
+  claim if old @offered is some(offer) and offer.worded.preview.fact.about == about {
     if code == offer.code {
       succeeds
-        and result.fact == offer.preview.fact
+        and result.fact == offer.worded.preview.fact
         and @offered is none
-        and @released == old @released + [offer.preview.fact]
+        and @released == old @released + [offer.worded.preview.fact]
     } else {
       fails Refusal.wrong_code
     }
@@ -154,7 +172,7 @@ pub fn Cover.approve(edit self, about: TopicId, code: Text?) -> Approved fails R
   }
 
   offer = @offered else fail Refusal.not_asked
-  preview = offer.preview
+  preview = offer.worded.preview
   if preview.fact.about != about { fail Refusal.not_asked }
   if code != offer.code { fail Refusal.wrong_code }
   @released.push(preview.fact)
@@ -166,144 +184,76 @@ pub fn Cover.approve(edit self, about: TopicId, code: Text?) -> Approved fails R
 // Drops what's on offer. Returns false unless it's about this topic.
 pub fn Cover.decline(edit self, about: TopicId) -> Bool {
   claim @is_like(old self) and @released == old @released
-  claim result == (old @offered is some(offer) and offer.preview.fact.about == about)
+  claim result == (old @offered is some(offer) and offer.worded.preview.fact.about == about)
   claim if result { @offered is none } else { @offered == old @offered }
 
-  if @offered?.preview.fact.about != about { return false }
+  if @offered?.worded.preview.fact.about != about { return false }
   @offered = none
   true
 }
 
-fn preview_for(
+// Returns the previews that the crowd would get. Nothing from here down is told who the caller is,
+// so neither the answers nor the time that they take can depend on her.
+fn every_preview(
   list: Staff,
   released: [Fact],
-  caller: Employee,
   question: Question,
   day: time.Date,
   promised: Promise,
-) -> Preview {
-  proved require list.employees.has(caller) and fits_all(caller, released)
+) -> List<Preview> {
   proved require crowd_size(list, released) >= promised
-  claim result.fact.about == question.about and result.fact.day == day
-  claim fits(caller, result.fact) and result.crowd >= promised
-  claim result.crowd == crowd_size(list, released + [result.fact])
 
-  // A blank is never passed off as a value, and nothing is unknown in a crowd that has no blanks.
-  claim if caller.cells.get(question.about) is some(:blank) { allows_blank(result.fact.answer) }
-  claim if listed_blanks(list.employees, released, question.about, day) == 0 {
-    result.fact.answer is not :unknown | :one_of(_, true)
+  about = question.about
+  crowd = crowd_on(list, released, about, day)
+  shares = match question.line {
+    _ if crowd.values.is_empty() => [crowd.unknown()]
+    none => crowd.widen(list.topics[about], promised)
+    some(asked) => crowd.split(list.topics[about], asked, promised)
   }
 
-  claim match question.line {
-    none => result == widen(list, released, caller, question.about, day, promised)
-    some(asked) => result == pick_side(list, released, caller, question.about, asked, day, promised)
+  var previews = List<Preview>()
+  for Share { answer, size } in take shares {
+    previews.push(Preview { fact: Fact { about, day, answer }, crowd: size })
   }
 
-  match question.line {
-    none => widen(list, released, caller, question.about, day, promised)
-    some(asked) => pick_side(list, released, caller, question.about, asked, day, promised)
-  }
+  previews
 }
 
-fn widen(
-  list: Staff,
-  released: [Fact],
-  caller: Employee,
-  about: TopicId,
-  day: time.Date,
-  promised: Promise,
-) -> Preview {
-  proved require list.employees.has(caller) and fits_all(caller, released)
-  proved require crowd_size(list, released) >= promised
-  claim result.fact.about == about and result.fact.day == day
-  claim fits(caller, result.fact) and result.crowd >= promised
-  claim result.crowd == crowd_size(list, released + [result.fact])
-  spec everyone = crowd_on(list, released, about, day)
-  spec is_apart = everyone.values.is_empty() or not must_share(everyone, promised)
-  claim if value_of(caller, about, day) is none and is_apart {
-    result.fact.answer is :unknown
-  } else {
-    everyone.values.last() is some(greatest) and {
-      hers = widening.group_of(
-        everyone.values,
-        value_of(caller, about, day) else greatest,
-        list.topics[about].cuts(everyone.values),
-        promised,
-      )
-      result.fact.answer is :one_of(given, or_unknown)
-        and given == hers.deduped()
-        and or_unknown == (not is_apart and hers.has(greatest))
-        and result.crowd == hers.size + if or_unknown { everyone.blanks } else { 0 }
-    }
+// An answer, and how many of the crowd get it.
+data Share { answer: Answer, size: Size }
+
+// Divides the crowd for an ASK.
+fn Crowd.widen(self, column: Topic, promised: Promise) -> List<Share> {
+  must_hide_blanks = @must_hide_blanks(promised)
+  last = @values[@values.size - 1]
+  var shares = List<Share>()
+  for taken in take widening.divide(@values, column.cuts(@values), promised) {
+    var group = taken
+
+    // Blanks that can't have an answer of their own share the one that has the last value.
+    or_unknown = must_hide_blanks and group.has(last)
+    size = group.size + if or_unknown { @blanks } else { 0 }
+    group.dedup()
+    shares.push(Share { answer: :one_of(group, or_unknown), size })
   }
 
-  crowd = crowd_on(list, released, about, day)
-  proof listed_values_count(list.employees, released, caller, about, day)
-  proof values_count_the_crowd(list, released, Fact { about, day, answer: :unknown }, crowd)
-  last = crowd.values.last() else return crowd.unknown(about, day)
-
-  // A group is found even for a blank that won't need one, or an adviser could time the difference.
-  own = caller.value(about, day)
-  cuts = list.topics[about].cuts(crowd.values)
-  var group = widening.find_group(crowd.values, own else last, cuts, promised)
-  must_hide_blanks = crowd.must_hide_blanks(promised)
-  if own is none and not must_hide_blanks { return crowd.unknown(about, day) }
-
-  // Blanks that can't have an answer of their own share the one that has the last value.
-  or_unknown = must_hide_blanks and group.has(last)
-  size = group.size + if or_unknown { crowd.blanks } else { 0 }
-  group.dedup()
-  fact = Fact { about, day, answer: :one_of(group, or_unknown) }
-  proof widening.group_hides_caller(crowd.values, own else last, cuts, promised)
-  proof answer_counts_group(fact.answer, crowd.values, own else last, cuts, promised)
-  proof values_count_the_crowd(list, released, fact, crowd)
-  Preview { fact, crowd: size }
+  if @blanks > 0 and not must_hide_blanks { shares.push(@unknown()) }
+  shares
 }
 
-fn pick_side(
-  list: Staff,
-  released: [Fact],
-  caller: Employee,
-  about: TopicId,
-  asked: Line,
-  day: time.Date,
-  promised: Promise,
-) -> Preview {
-  proved require list.employees.has(caller) and fits_all(caller, released)
-  proved require crowd_size(list, released) >= promised
-  claim result.fact.about == about and result.fact.day == day
-  claim fits(caller, result.fact) and result.crowd >= promised
-  claim result.crowd == crowd_size(list, released + [result.fact])
-  spec everyone = crowd_on(list, released, about, day)
-  claim if everyone.values.is_empty() {
-    result.fact.answer is :unknown
-  } else if not must_share(everyone, promised)
-      and list.topics[about].place_line(asked, everyone.values, promised) is some(placed) {
-    if value_of(caller, about, day) is none {
-      result.fact.answer is :unknown
-    } else {
-      result.fact.answer is :side(given, _) and given == placed
-    }
-  } else {
-    result.fact.answer is :withheld
-  }
-
-  crowd = crowd_on(list, released, about, day)
-  proof listed_values_count(list.employees, released, caller, about, day)
-  proof values_count_the_crowd(list, released, Fact { about, day, answer: :unknown }, crowd)
-  proof values_count_the_crowd(list, released, Fact { about, day, answer: :withheld }, crowd)
-  if crowd.values.is_empty() { return crowd.unknown(about, day) }
-
+// Divides the crowd for a CHECK.
+fn Crowd.split(self, column: Topic, asked: Line, promised: Promise) -> List<Share> {
   // What's withheld is withheld from the blanks too, or it would say that the caller has a value.
-  if crowd.must_hide_blanks(promised) { return crowd.withheld(about, day) }
-  line = list.topics[about].place_line(asked, crowd.values, promised)
-    else return crowd.withheld(about, day)
+  if @must_hide_blanks(promised) { return [@withheld()] }
+  line = column.place_line(asked, @values, promised) else return [@withheld()]
 
-  own = caller.value(about, day) else return crowd.unknown(about, day)
-  is_inside = line.has(own)
-  fact = Fact { about, day, answer: :side(line, is_inside) }
-  proof values_count_the_crowd(list, released, fact, crowd)
-  Preview { fact, crowd: line.count_side(crowd.values, is_inside) }
+  shares = [
+    Share { answer: :side(line, true), size: line.count_side(@values, true) },
+    Share { answer: :side(line, false), size: line.count_side(@values, false) },
+    @unknown(),
+  ]
+
+  shares.filter(share => share.size > 0)
 }
 
 // Everyone who fits what's been released: their values on one topic, in order, and how many of them
@@ -330,13 +280,9 @@ fn Crowd.must_hide_blanks(self, promised: Promise) -> Bool {
   0 < min(@blanks, @values.size) < promised
 }
 
-fn Crowd.unknown(self, about: TopicId, day: time.Date) -> Preview {
-  Preview { fact: Fact { about, day, answer: :unknown }, crowd: @blanks }
-}
+fn Crowd.unknown(self) -> Share { Share { answer: :unknown, size: @blanks } }
 
-fn Crowd.withheld(self, about: TopicId, day: time.Date) -> Preview {
-  Preview { fact: Fact { about, day, answer: :withheld }, crowd: @values.size + @blanks }
-}
+fn Crowd.withheld(self) -> Share { Share { answer: :withheld, size: @values.size + @blanks } }
 
 // ## The terms of the claims
 
@@ -486,66 +432,5 @@ proof fn fact_counts_values(employees: [Employee], released: [Fact], fact: Fact)
 
   if employees.size > 0 {
     fact_counts_values(employees[..employees.size - 1], released, fact)
-  }
-}
-
-// An answer's width doesn't give the caller away: anyone else who fits it, and what she released
-// before, would have had the same preview.
-pub proof fn crowd_gets_the_same_preview(
-  list: Staff,
-  released: [Fact],
-  caller: Employee,
-  other: Employee,
-  about: TopicId,
-  day: time.Date,
-  promised: Promise,
-) {
-  require about < list.topics.size and crowd_size(list, released) >= promised
-  require list.employees.has(caller) and fits_all(caller, released)
-  require list.employees.has(other) and fits_all(other, released)
-  claim if widen(list, released, caller, about, day, promised) returns hers
-      and widen(list, released, other, about, day, promised) returns theirs {
-    if fits(other, hers.fact) { theirs == hers }
-  }
-
-  if crowd_on(list, released, about, day) returns crowd
-      and crowd.values.last() is some(last)
-      and list.topics[about].cuts(crowd.values) returns cuts {
-    own = value_of(caller, about, day) else last
-    others = value_of(other, about, day) else last
-    if widening.group_of(crowd.values, own, cuts, promised).has(others) {
-      widening.group_is_shared(crowd.values, own, others, cuts, promised)
-    }
-  }
-}
-
-// Anyone else in the crowd would have had the same line, or had the answer withheld as well. She
-// stays in the caller's crowd, and has the same preview, unless she's across that line or just one
-// of them has a blank cell.
-pub proof fn crowd_gets_the_same_line(
-  list: Staff,
-  released: [Fact],
-  caller: Employee,
-  other: Employee,
-  about: TopicId,
-  asked: Line,
-  day: time.Date,
-  promised: Promise,
-) {
-  require about < list.topics.size and crowd_size(list, released) >= promised
-  require list.employees.has(caller) and fits_all(caller, released)
-  require list.employees.has(other) and fits_all(other, released)
-  claim if pick_side(list, released, caller, about, asked, day, promised) returns hers
-      and pick_side(list, released, other, about, asked, day, promised) returns theirs {
-    if fits_all(other, released + [hers.fact]) {
-      theirs == hers
-    } else if value_of(caller, about, day) is none {
-      hers.fact.answer is :unknown and theirs.fact.answer is :side(_, _)
-    } else if value_of(other, about, day) is none {
-      hers.fact.answer is :side(_, _) and theirs.fact.answer is :unknown
-    } else {
-      hers.fact.answer is :side(line, is_inside)
-        and theirs.fact.answer == :side(line, not is_inside)
-    }
   }
 }

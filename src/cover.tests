@@ -39,9 +39,9 @@ fn call(people: [Person], id: Int, promised: Promise, steps: [Step]) -> List<Tex
   for Step { subject, value, is_approved, day } in steps {
     about = Int(subject)
     line = value.map(text => list.topics[about].read_line(text) else panic("that's a value"))
-    Offer { preview, code } =
+    Offer { worded, code } =
       caller.offer(Question { about, line }, day) else panic("nothing cancels this")
-    words = preview.fact.words(list)
+    Worded { preview, words, .. } = worded.value
     if value is some(text) {
       expect words == plain_model.answer_check(people, id, told, subject.name, text, day, promised)
     } else {

@@ -1088,10 +1088,10 @@ fn check_every_transcript(people: [Person], moves: [Move], ending: Ending) {
 // ## A caller who isn't reading
 
 // Three people work in an office with a short name, and three in one with a long name.
-fn two_offices() -> List<Person> {
+fn two_offices(long_size: Size = 9000) -> List<Person> {
   start = plain_model.date("2019-03-01")
   List.filled_by(6, id => Person {
-    office: if id < 3 { "A" } else { "B".repeat(9000) },
+    office: if id < 3 { "A" } else { "B".repeat(long_size) },
     grade: 1,
     start,
   })
@@ -1119,6 +1119,18 @@ test "an adviser can't measure a preview by filling the caller's connection" wit
       expect flood_after_question(id, question, line_count)
         == "OK\nCONNECTED\nOK\n{replies}OK\nENDED\n"
     }
+  })
+}
+
+test "a preview that's too long for the connection waits until the caller reads it" with scenarios {
+  with_firm(two_offices(200_000), () => {
+    connect("3", "pat")
+    expect send("pat", "ASK office") == "OK\n"
+    wait(5m)
+    expect send("pat", "SAY Well?") == "OK\n"
+    (preview, rest) = receive("3").cut_text("SAID ")
+    expect read_screen(preview).text == "PREVIEW 3 office \"{"B".repeat(200_000)}\""
+    expect rest == "Well?\n"
   })
 }
 

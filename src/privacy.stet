@@ -47,16 +47,6 @@ pub fn two_calls_look_alike(
         if hers.offer(question, day) is none or others.offer(question, day) is none {
           return proof_only(true)  // The connection was canceled.
         }
-
-        if question.line is some(asked) {
-          proof crowd_gets_the_same_line(
-            hers.staff, hers.released, hers.caller, others.caller, about, asked, day, hers.promised,
-          )
-        } else {
-          proof crowd_gets_the_same_preview(
-            hers.staff, hers.released, hers.caller, others.caller, about, day, hers.promised,
-          )
-        }
       }
       :command(command, is_in_call) => {
         is_code_wrong = hers.offered is not none and command != with_own_code(command, hers)
@@ -79,8 +69,8 @@ spec fn are_in_step(hers: Cover, others: Cover) -> Bool {
   identical(hers.staff, others.staff)
     and hers.promised == others.promised
     and hers.released == others.released
-    and hers.offered?.preview.fact.about == others.offered?.preview.fact.about
-    and if hers.offered?.preview is some(preview) and fits(others.caller, preview.fact) {
-      others.offered?.preview == preview
+    and hers.offered?.worded.preview.fact.about == others.offered?.worded.preview.fact.about
+    and if hers.offered?.worded.preview is some(preview) and fits(others.caller, preview.fact) {
+      others.offered?.worded.preview == preview
     }
 }

@@ -1,5 +1,7 @@
 // What a caller's connection and an adviser's do once they have signed in. Each sends the events
 // that are waiting for it, and then answers a command. Only its own task writes to its socket.
+import net
+import tasks
 import time
 import server/listener { Connection }
 import ./cover { Approved, Cover, Offer }
@@ -33,7 +35,7 @@ pub fn serve_caller(edit connection: Connection, take caller: Cover, list: Staff
         :waiting => connection.send("WAITING\n")
         :connected(adviser) => connection.send("CONNECTED {adviser}\n")
         :said(speech) => connection.send("SAID {speech.text}\n")
-        :asked(question) => send_preview(edit connection, edit caller, question, list)
+        :asked(question) => send_preview(edit connection, edit caller, question)
         :released(_) | :declined(_) => panic("only an adviser is sent answers")
         :ended => return connection.send("ENDED\n")
       }
@@ -48,24 +50,52 @@ pub fn serve_caller(edit connection: Connection, take caller: Cover, list: Staff
   }
 }
 
-fn send_preview(edit connection: Connection, edit caller: Cover, question: Question, list: Staff) {
+// Previews whose words are no longer than this fit in one packet, and take about as long to send.
+const short_words_size = 1000
+
+fn send_preview(edit connection: Connection, edit caller: Cover, question: Question) {
   // What's put on offer is sent to the caller, with its crowd and its code.
   claim if succeeds {
     any Cover.offer(_, _, _) returned offered {
-      offered is some(offer) and Connection.send(_, preview_line(offer, list).bytes) returned _
+      offered is some(offer)
+        and (Connection.send(_, preview_line(offer).bytes) returned _
+          or Net.write(_, preview_line(offer).bytes) returned :sent)
     }
   }
 
   // Nothing in a preview is logged, or ends the call where the adviser would notice.
   claim never uses Log except [Connection.send]
-  claim if fails { Cover.offer returned none or Connection.send failed _ }
+  claim if fails {
+    Cover.offer returned none
+      or Connection.send failed _
+      or Connection.flush failed _
+      or any Net.write(_, _) returned outcome { outcome is not :sent }
+  }
 
   offer = caller.offer(question, time.date(Clock.now())) else fail listener.EndReason.aborted
-  connection.send(preview_line(offer, list))
+  if offer.worded.longest <= short_words_size { return connection.send(preview_line(offer)) }
+  connection.flush()
+  if write_in_fixed_time(connection.socket, offer) is not :sent { fail listener.EndReason.aborted }
 }
 
-fn preview_line(offer: Offer, list: Staff) -> Text {
-  "PREVIEW {offer.preview.crowd} {offer.preview.fact.words(list)} code {offer.code}\n"
+// Every other connection waits while a preview is written, and an adviser can time that. So they're
+// held up for several times as long as the crowd's longest preview takes, whichever this one is.
+fn write_in_fixed_time(socket: net.ConnId, offer: Offer) -> Net.write {
+  // A client that shares this CPU can't begin its wait until the relay has paused.
+  Timer.block_core(50us)
+  until = Clock.monotonic() + 200us + offer.worded.longest / 100 * 1us
+
+  // The write starts first, and the hold as soon as the write ends or has to wait for the caller.
+  (_, outcome) = tasks.all(
+    () => Timer.block_core(until - Clock.monotonic()),
+    () => tasks.idle_write_timeout(forever, () => Net.write(socket, preview_line(offer))),
+  )
+
+  outcome
+}
+
+fn preview_line(offer: Offer) -> Text {
+  "PREVIEW {offer.worded.preview.crowd} {offer.worded.words} code {offer.code}\n"
 }
 
 fn obey_caller(command: Command, edit caller: Cover, handset: Handset) {

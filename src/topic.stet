@@ -185,15 +185,24 @@ fn headcount(values: [Int], span: Cut) -> Int {
 // A name or a group of names, with the number of groups above it.
 data Branch { depth: Int, span: Cut }
 
+// The values are in increasing order, so a group's names come together.
 fn Topic.branches(self, values: [Int]) -> List<Branch> {
-  var branches = Set<Branch>()
+  var branches = List<Branch>(), previous: Str = ""
   for value in values {
     groups = groups_above(@paths[value])
-    for depth, group in groups { branches.add(Branch { depth, span: @span_of(group) }) }
-    branches.add(Branch { depth: groups.size, span: Cut { low: value, high: value } })
+    for depth, group in groups {
+      if not is_within(previous, group) { branches.push(Branch { depth, span: @span_of(group) }) }
+    }
+
+    branches.push(Branch { depth: groups.size, span: Cut { low: value, high: value } })
+    previous = @paths[value]
   }
 
-  branches.keys()
+  branches
+}
+
+fn is_within(path: Str, group: Str) -> Bool {
+  path.get(group.size) == '/' and path.starts_with(group)
 }
 
 // ## Putting an answer into words
@@ -244,7 +253,8 @@ fn Topic.fewest_names(self, values: [Int]) -> List<Text> {
 
       span = @span_of(group)
       is_whole = span.low == values[at] and values.get(at + width(span) - 1) == span.high
-      if is_whole and width(span) > covered {
+      if not is_whole { break }
+      if width(span) > covered {
         name = group
         covered = width(span)
       }

@@ -9,32 +9,11 @@
 pub data Cut { low: Int, high: Int }
 
 // The values of some of the crowd, in order.
-type Group = List<Int>
+pub type Group = List<Int>
 
-// Tries each cut in turn, makes those that leave enough people on both sides, and returns the
-// values of everyone who is still on the same side as `own`.
-pub fn find_group(take values: List<Int>, own: Int, cuts: [Cut], promised: Int) -> List<Int> {
-  proved require values.is_sorted() and values.has(own) and promised > 0
-  claim result.is_sorted() and result == group_of(old values, own, cuts, promised)
-
-  // Following only her side of each cut would be quicker, but how much quicker would depend on
-  // her value, and an adviser can time it. So everyone's group is found, and each is looked at.
-  groups = divide(values, cuts, promised)
-  spec all_groups = groups
-  var found = List<Int>()
-  for done, group in take groups {
-    invariant if is_in_one(own, all_groups[..done]) {
-      found == group_of(old values, own, cuts, promised)
-    }
-
-    if group.has(own) { found = group }
-  }
-
-  found
-}
-
-// Returns the group that each of these values ends up in.
-fn divide(take values: Group, cuts: [Cut], promised: Int) -> List<Group> {
+// Tries each cut in turn, makes those that leave enough people on both sides, and returns the group
+// that each of these values ends up in.
+pub fn divide(take values: Group, cuts: [Cut], promised: Int) -> List<Group> {
   proved require values.is_sorted() and promised > 0
   claim every group in result {
     group.is_sorted() and is_final(group, old values, cuts, promised)
@@ -138,7 +117,7 @@ proof fn sides_of_cut(group: [Int], cut: Cut, from: Int, to: Int) {
   claim side(group, cut, false) == group[..from] + group[to..]
 }
 
-// ## What find_group means
+// ## What divide means
 
 spec fn is_inside(value: Int, cut: Cut) -> Bool { cut.low <= value <= cut.high }
 

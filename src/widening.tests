@@ -1,3 +1,7 @@
+pub fn find_group(values: [Int], own: Int, cuts: [Cut], promised: Int) -> List<Int> {
+  divide(values, cuts, promised).first_where(group => group.has(own)) else panic("she's in one")
+}
+
 fn only(value: Int) -> Cut { Cut { low: value, high: value } }
 
 test "a value that enough people share is its own group" {
