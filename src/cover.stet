@@ -142,11 +142,18 @@ pub fn Cover.offer(edit self, question: Question, day: time.Date) -> Offer? {
 
 // An adviser can time this, so every preview is put into words, and each is looked at.
 fn Cover.pick_preview(self, question: Question, day: time.Date) -> Worded {
+  claim every_preview(@staff, @released, question, day, @promised).has(result.preview)
+  claim fits(@caller, result.preview.fact) and result.words == result.preview.fact.words(@staff)
+
   var previews = every_preview(@staff, @released, question, day, @promised)
   var words = previews.map(preview => preview.fact.words(@staff))
 
   var own = 0, longest: Size = 0
   for at, preview in previews {
+    invariant if previews[..at].any(each => fits(@caller, each.fact)) {
+      own < at and fits(@caller, previews[own].fact)
+    }
+
     if preview.fact.fits(@caller) { own = at }
     longest = max(longest, words[at].size)
   }
@@ -202,18 +209,77 @@ fn every_preview(
   promised: Promise,
 ) -> List<Preview> {
   proved require crowd_size(list, released) >= promised
+  claim every preview in result {
+    preview.fact.about == question.about
+      and preview.fact.day == day
+      and preview.crowd >= promised
+      and preview.crowd == crowd_size(list, released + [preview.fact])
+  }
+
+  // Everyone in the crowd fits one of them, and no other. So an answer's width doesn't give her
+  // away, since anyone else who fits it would have had the same.
+  claim every employee in list.employees {
+    if fits_all(employee, released) {
+      (any hers in result { fits(employee, hers.fact) }) and every hers in result {
+        every other in result {
+          if fits(employee, hers.fact) and fits(employee, other.fact) { other == hers }
+        }
+      }
+    }
+  }
+
+  // Nothing is unknown in a crowd that has no blanks.
+  claim if listed_blanks(list.employees, released, question.about, day) == 0 {
+    every preview in result { preview.fact.answer is not :unknown | :one_of(_, true) }
+  }
+
+  // Each answer follows the rules for its kind of question.
+  spec everyone = crowd_on(list, released, question.about, day)
+  claim every preview in result {
+    match question.line {
+      _ if everyone.values.is_empty() => preview.fact.answer is :unknown
+      none => is_asks_answer(
+        preview.fact.answer,
+        everyone,
+        list.topics[question.about].cuts(everyone.values),
+        promised,
+      )
+      some(asked) => if must_share(everyone, promised) {
+        preview.fact.answer is :withheld
+      } else {
+        is_checks_answer(
+          preview.fact.answer,
+          list.topics[question.about].place_line(asked, everyone.values, promised),
+        )
+      }
+    }
+  }
 
   about = question.about
   crowd = crowd_on(list, released, about, day)
+  proof crowd_is_values_and_blanks(list.employees, released, about, day)
   shares = match question.line {
     _ if crowd.values.is_empty() => [crowd.unknown()]
     none => crowd.widen(list.topics[about], promised)
     some(asked) => crowd.split(list.topics[about], asked, promised)
   }
 
-  var previews = List<Preview>()
-  for Share { answer, size } in take shares {
-    previews.push(Preview { fact: Fact { about, day, answer }, crowd: size })
+  prove is_division(shares, crowd, promised)
+  previews = shares.map(share => Preview {
+    fact: Fact { about, day, answer: share.answer },
+    crowd: share.size,
+  })
+
+  prove every preview in previews {
+    preview.crowd == crowd_size(list, released + [preview.fact])
+  } by {
+    values_count_the_crowd(list, released, preview.fact, crowd)
+  }
+
+  prove every employee in list.employees {
+    if fits_all(employee, released) { crowd.has(value_of(employee, about, day)) }
+  } by {
+    crowd_has_each_cell(list.employees, released, employee, about, day)
   }
 
   previews
@@ -224,17 +290,36 @@ data Share { answer: Answer, size: Size }
 
 // Divides the crowd for an ASK.
 fn Crowd.widen(self, column: Topic, promised: Promise) -> List<Share> {
+  proved require @values.is_sorted() and @values.size > 0 and @values.size + @blanks >= promised
+  claim is_division(result, self, promised)
+  claim every share in result {
+    is_asks_answer(share.answer, self, column.cuts(@values), promised)
+  }
+
   must_hide_blanks = @must_hide_blanks(promised)
   last = @values[@values.size - 1]
+  cuts = column.cuts(@values)
+  groups = widening.divide(@values, cuts, promised)
   var shares = List<Share>()
-  for taken in take widening.divide(@values, column.cuts(@values), promised) {
-    var group = taken
+  for done, each in groups {
+    invariant every share in shares {
+      is_counted(share, self, promised) and is_asks_answer(share.answer, self, cuts, promised)
+    }
+
+    invariant shares.size == done and every at in 0..done {
+      every value in groups[at] { allows(shares[at].answer, value) }
+    }
+
+    var group = copy each
 
     // Blanks that can't have an answer of their own share the one that has the last value.
     or_unknown = must_hide_blanks and group.has(last)
     size = group.size + if or_unknown { @blanks } else { 0 }
     group.dedup()
-    shares.push(Share { answer: :one_of(group, or_unknown), size })
+    answer = Answer.one_of(group, or_unknown)
+    proof widening.group_hides_caller(@values, each[0], cuts, promised)
+    proof answer_counts_group(answer, @values, each[0], cuts, promised)
+    shares.push(Share { answer, size })
   }
 
   if @blanks > 0 and not must_hide_blanks { shares.push(@unknown()) }
@@ -243,17 +328,30 @@ fn Crowd.widen(self, column: Topic, promised: Promise) -> List<Share> {
 
 // Divides the crowd for a CHECK.
 fn Crowd.split(self, column: Topic, asked: Line, promised: Promise) -> List<Share> {
+  proved require @values.is_sorted() and @values.size > 0 and @values.size + @blanks >= promised
+  claim is_division(result, self, promised)
+  claim every share in result {
+    if must_share(self, promised) {
+      share.answer is :withheld
+    } else {
+      is_checks_answer(share.answer, column.place_line(asked, @values, promised))
+    }
+  }
+
   // What's withheld is withheld from the blanks too, or it would say that the caller has a value.
   if @must_hide_blanks(promised) { return [@withheld()] }
   line = column.place_line(asked, @values, promised) else return [@withheld()]
 
-  shares = [
-    Share { answer: :side(line, true), size: line.count_side(@values, true) },
-    Share { answer: :side(line, false), size: line.count_side(@values, false) },
-    @unknown(),
-  ]
-
+  shares = [@side(line, true), @side(line, false), @unknown()]
   shares.filter(share => share.size > 0)
+}
+
+fn Crowd.side(self, line: Line, is_inside: Bool) -> Share {
+  proved require @values.is_sorted()
+  claim result.answer == :side(line, is_inside) and result.size == @count(result.answer)
+  claim result.size == topic.side_size(@values, line, is_inside)
+
+  Share { answer: :side(line, is_inside), size: line.count_side(@values, is_inside) }
 }
 
 // Everyone who fits what's been released: their values on one topic, in order, and how many of them
@@ -301,10 +399,62 @@ spec fn allows(answer: Answer, value: Int) -> Bool {
 
 spec fn allows_blank(answer: Answer) -> Bool { answer is :unknown | :withheld | :one_of(_, true) }
 
+spec fn allows_cell(answer: Answer, cell: Int?) -> Bool {
+  if cell is some(value) { allows(answer, value) } else { allows_blank(answer) }
+}
+
 spec fn fits(employee: Employee, fact: Fact) -> Bool {
-  match value_of(employee, fact.about, fact.day) {
-    some(value) => allows(fact.answer, value)
-    none => allows_blank(fact.answer)
+  allows_cell(fact.answer, value_of(employee, fact.about, fact.day))
+}
+
+spec fn Crowd.has(self, cell: Int?) -> Bool {
+  if cell is some(value) { @values.has(value) } else { @blanks > 0 }
+}
+
+spec fn Crowd.count(self, answer: Answer) -> Int {
+  @values.count(value => allows(answer, value)) + if allows_blank(answer) { @blanks } else { 0 }
+}
+
+// The share is just those who fit its answer, and they're enough.
+spec fn is_counted(share: Share, crowd: Crowd, promised: Int) -> Bool {
+  share.size == crowd.count(share.answer) and share.size >= promised
+}
+
+// Each of the crowd is in one share, and no other.
+spec fn is_division(shares: [Share], crowd: Crowd, promised: Int) -> Bool {
+  (every share in shares { is_counted(share, crowd, promised) }) and every cell: Int? {
+    if crowd.has(cell) {
+      (any hers in shares { allows_cell(hers.answer, cell) }) and every hers in shares {
+        every other in shares {
+          if allows_cell(hers.answer, cell) and allows_cell(other.answer, cell) { other == hers }
+        }
+      }
+    }
+  }
+}
+
+// Those who have a value get their group. Blanks get an answer of their own if they can, and
+// otherwise share the one that has the greatest value.
+spec fn is_asks_answer(answer: Answer, crowd: Crowd, cuts: [widening.Cut], promised: Int) -> Bool {
+  match answer {
+    :one_of(given, or_unknown) => given.is_sorted()
+      and given.size > 0
+      and (every own in given {
+        given == widening.group_of(crowd.values, own, cuts, promised).deduped()
+      })
+      and crowd.values.last() is some(greatest)
+      and or_unknown == (must_share(crowd, promised) and given.has(greatest))
+    :unknown => not must_share(crowd, promised)
+    else => false
+  }
+}
+
+spec fn is_checks_answer(answer: Answer, placed: Line?) -> Bool {
+  match answer {
+    :side(line, _) => placed == line
+    :unknown => placed is not none
+    :withheld => placed is none
+    :one_of(_, _) => false
   }
 }
 
@@ -378,31 +528,24 @@ proof fn answer_counts_group(
 proof fn values_count_the_crowd(list: Staff, released: [Fact], fact: Fact, crowd: Crowd) {
   require is_crowd(crowd, list, released, fact.about, fact.day)
 
-  claim crowd_size(list, released + [fact])
-    == crowd.values.count(value => allows(fact.answer, value))
-      + if allows_blank(fact.answer) { crowd.blanks } else { 0 }
+  claim crowd_size(list, released + [fact]) == crowd.count(fact.answer)
 
   fact_counts_values(list.employees, released, fact)
 }
 
-proof fn listed_values_count(
+proof fn crowd_has_each_cell(
   employees: [Employee],
   released: [Fact],
-  caller: Employee,
+  employee: Employee,
   about: TopicId,
   day: time.Date,
 ) {
-  require employees.has(caller) and fits_all(caller, released)
-  claim match value_of(caller, about, day) {
-    some(own) => listed_values(employees, released, about, day).has(own)
-    none => listed_blanks(employees, released, about, day) > 0
+  claim if employees.has(employee) and fits_all(employee, released) {
+    match value_of(employee, about, day) {
+      some(own) => listed_values(employees, released, about, day).has(own)
+      none => listed_blanks(employees, released, about, day) > 0
+    }
   }
-
-  claim listed_values(employees, released, about, day).size
-      + listed_blanks(employees, released, about, day)
-    == employees.count(each => fits_all(each, released))
-
-  crowd_is_values_and_blanks(employees, released, about, day)
 }
 
 proof fn crowd_is_values_and_blanks(

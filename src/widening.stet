@@ -14,9 +14,9 @@ pub type Group = List<Int>
 // Tries each cut in turn, makes those that leave enough people on both sides, and returns the group
 // that each of these values ends up in.
 pub fn divide(take values: Group, cuts: [Cut], promised: Int) -> List<Group> {
-  proved require values.is_sorted() and promised > 0
+  proved require values.is_sorted() and values.size > 0 and promised > 0
   claim every group in result {
-    group.is_sorted() and is_final(group, old values, cuts, promised)
+    group.is_sorted() and group.size > 0 and is_final(group, old values, cuts, promised)
   }
 
   claim every value in old values { is_in_one(value, result) }
@@ -24,7 +24,8 @@ pub fn divide(take values: Group, cuts: [Cut], promised: Int) -> List<Group> {
   var parts = List<Group>()
   for done, cut in cuts {
     // Those who remain are one group so far. A part that was taken out may divide further.
-    invariant values.is_sorted() and is_final(values, old values, cuts[..done], promised)
+    invariant values.is_sorted() and values.size > 0
+    invariant is_final(values, old values, cuts[..done], promised)
     invariant every part in parts {
       part.is_sorted() and part.size > 0 and is_on_the_way(part, old values, cuts, promised)
     }
@@ -46,7 +47,9 @@ pub fn divide(take values: Group, cuts: [Cut], promised: Int) -> List<Group> {
 fn divide_each(parts: [Group], cuts: [Cut], promised: Int) -> List<Group> {
   proved require promised > 0 and every part in parts { part.is_sorted() and part.size > 0 }
   claim every group in result {
-    group.is_sorted() and any part in parts { is_final(group, part, cuts, promised) }
+    group.is_sorted()
+      and group.size > 0
+      and any part in parts { is_final(group, part, cuts, promised) }
   }
 
   claim every part in parts {
