@@ -890,6 +890,47 @@ test "too few values among many blanks leave one answer for everyone" with scena
   })
 }
 
+// ## Names that look blank, or look the same
+
+test "a name that looks blank, or looks like another, stops the relay" with scenarios {
+  with_demo(() => {
+    for (rows, line) in [
+      ("sam,\u{a0},4,", 16),
+      ("sam,\u{3000},4,", 16),
+      ("sam,\u{200b},4,", 16),
+      ("sam,\u{feff},4,", 16),
+      ("sam,East/Ely\u{a0},4,", 16),
+      ("sam,East/\u{2003}Ely,4,", 16),
+      ("sam,North\u{200b}/Hull,4,", 16),
+      ("oli,North/New\u{a0}York,3,\npia,North/New York,3,", 17),
+      ("oli,Swiss/Zu\u{308}rich,3,\npia,Swiss/Z\u{fc}rich,3,", 17),
+    ] {
+      list = "{demo_staff}{rows}\n"
+      write_file("staff.csv", list)
+      write_file("callers", token_file(ids_in(list)))
+      expect_no_start(3, "line {line}: ")
+    }
+  })
+}
+
+test "any other name is answered and checked exactly as it's written" with scenarios {
+  office = "Swiss/Zu\u{308}rich\u{a0}West"
+  rows = ["pia", "raj", "sam"].map(id => "{id},{office},3,\n").join("")
+  with_pat_and(demo_staff + rows, () => {
+    expect send("pat", "CHECK office Swiss/Z\u{fc}rich West") == "ERROR bad-value\n"
+    expect_previews([
+      ("pia", "ASK office", "3 office \"{office}\""),
+      ("pia", "CHECK office {office}", "3 office \"{office}\""),
+    ])
+  })
+}
+
+test "capitals make a different name" with scenarios {
+  with_pat_and("{demo_staff}oli,north/york,3,\n", () => {
+    expect_previews([("oli", "CHECK office North", `7 office not "North"`)])
+  })
+}
+
 // ## Anonymity
 
 // Holds a whole call, and returns every byte of it that reached the adviser.
