@@ -16,7 +16,7 @@
 9. Where a check's line falls, and whether it's withheld, is the same for everyone in my crowd. Approving a side takes from my crowd only those across that line and those whose cell is blank. Approving `unknown` takes only those who have a value.
 10. Unless I approve it, a check tells my adviser nothing about me or my crowd. The owner accepts that its speed may hint at the crowd's size.
 11. If my cell is blank, my adviser is never told that I have a value there.
-12. A staff list with no blank cells gets exactly the answers that it got before blanks were accepted.
+12. A staff list with no blank cells, if it's still accepted, gets exactly the answers that it got before blanks were accepted.
 13. A question that I leave open doesn't tell my adviser my answer. README.md's "What it can't hide" gives the differences in timing that remain.
 
 ## Other rules

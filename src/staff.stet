@@ -44,7 +44,20 @@ pub fn parse(text: Str) -> Staff {
     rows.push(Row { line: reader.line, id: reader.row[0], texts: copy reader.row[1..] })
   }
 
-  staff_of_rows(read_topics(reader.names[1..], rows), rows)
+  staff = staff_of_rows(read_topics(reader.names[1..], rows), rows)
+  check_for_lookalikes(staff.topics, rows)
+  staff
+}
+
+fn check_for_lookalikes(topics: [Topic], rows: [Row]) {
+  for column, each in topics {
+    (earlier, later) = each.find_lookalikes(rows.map(row => row.texts[column][..])) else continue
+    first = rows[earlier].line
+    fail BadList {
+      line: rows[later].line,
+      problem: "{each.name} has a name or group that only looks the same as one on line {first}",
+    }
+  }
 }
 
 fn staff_of_rows(take topics: List<Topic>, rows: [Row]) -> Staff {

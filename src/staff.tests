@@ -179,6 +179,11 @@ test "no invisible character can be a name, or tell two apart" {
   }
 }
 
+test "both lines are given when names or groups look the same" {
+  expect complaint("id,office\nann,Z\u{fc}rich/West\nbea,Bern\ncal,Zu\u{308}rich\n")
+    == "line 4: \"office\" has a name or group that only looks the same as one on line 2"
+}
+
 test "names in different columns may look the same" {
   expect complaint("id,office,home\nann,Z\u{fc}rich,Zu\u{308}rich\n") == "accepted"
 }
