@@ -890,6 +890,48 @@ test "too few values among many blanks leave one answer for everyone" with scena
   })
 }
 
+// Runs `scenario` on the demo's staff list, with two more columns that are blank for all but these.
+fn with_rare_facts(cells: [(Str, Str)], scenario: fn()) {
+  var list = ""
+  for row in demo_staff.lines() {
+    id = row.cut(',').0
+    added = cells.first_where(((owner, _)) => owner == id).map(((_, text)) => text) else ","
+    list.add("{row},{if id == "id" { "warning,bonus:number" } else { added }}\n")
+  }
+
+  with_staff(list, ids_in(list), () => {
+    _ = send("pat", "ADVISE {token("pat")}")
+    scenario()
+  })
+}
+
+test "an ASK is withheld from everyone if too few have a value, and uses up its topic"
+    with scenarios {
+  with_rare_facts([("kim", "final written,25000")], () => {
+    expect_previews([("kim", "ASK bonus", "14 bonus withheld")])
+    in_call("ann", () => {
+      expect_release("ann", "ASK bonus", 14, "bonus withheld")
+      expect send("pat", "ASK bonus") == "ERROR already-answered\n"
+      expect_release("ann", "ASK office", 8, `office "North"`)
+      expect put("ann", "ASK warning").text == "PREVIEW 8 warning unknown"
+    })
+
+    in_call("ida", () => {
+      expect_release("ida", "ASK office", 3, `office "South/Bath"`)
+      expect put("ida", "ASK warning").text == "PREVIEW 3 warning withheld"
+    })
+  })
+}
+
+test "it's answered once the promised number have one" with scenarios {
+  with_rare_facts([("kim", "final written,25000"), ("ida", ",1000"), ("jon", ",2000")], () => {
+    expect_previews([
+      ("kim", "ASK bonus", "3 bonus 1000 to 25000"),
+      ("ann", "ASK bonus", "11 bonus unknown"),
+    ])
+  })
+}
+
 // ## Names that look blank, or look the same
 
 test "a name that looks blank, or looks like another, stops the relay" with scenarios {
