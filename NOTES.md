@@ -18,6 +18,7 @@
 11. If my cell is blank, my adviser is never told that I have a value there.
 12. A staff list with no blank cells, if it's still accepted, gets exactly the answers that it got before blanks were accepted.
 13. A question that I leave open doesn't tell my adviser my answer. README.md's "What it can't hide" gives the differences in timing that remain.
+14. No preview shows a value unless at least the promised number in my crowd have one on that topic.
 
 ## Other rules
 - The relay doesn't start unless every employee has a token, and every caller's token is an employee's. Someone who can't call would hide nobody.

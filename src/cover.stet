@@ -233,8 +233,13 @@ fn every_preview(
     every preview in result { preview.fact.answer is not :unknown | :one_of(_, true) }
   }
 
-  // Each answer follows the rules for its kind of question.
+  // Blanks can't hide a colleague's value. None is shown unless the promised number have one.
   spec everyone = crowd_on(list, released, question.about, day)
+  claim if everyone.values.size < promised {
+    every preview in result { preview.fact.answer is :unknown | :withheld }
+  }
+
+  // Each answer follows the rules for its kind of question.
   claim every preview in result {
     match question.line {
       _ if everyone.values.is_empty() => preview.fact.answer is :unknown

@@ -57,6 +57,11 @@ fn call(people: [Person], id: Int, promised: Promise, steps: [Step]) -> List<Tex
       expect not words.ends_with(" unknown")
     }
 
+    on_record = people.filter(each => not each.is_blank(subject.name))
+    if count_fitting(on_record, told) < promised {
+      expect words == "{subject.name} unknown" or words == "{subject.name} withheld"
+    }
+
     expect is_true_of(people[id], words)
     expect preview.crowd == count_fitting(people, told + [words])
     expect preview.crowd >= promised
