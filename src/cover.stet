@@ -14,10 +14,10 @@ import ./widening
 pub type Answer =
   // For an ASK. With `or_unknown`, it also fits those whose cell is blank.
   | one_of(List<Int>, or_unknown: Bool)
-  // For a CHECK. A blank is on neither side, and `withheld` fits everyone.
+  // For a CHECK. A blank is on neither side.
   | side(Line, is_inside: Bool)
+  // For either. `withheld` fits everyone, and `unknown` just those whose cell is blank.
   | withheld
-  // For either. It fits just those whose cell is blank.
   | unknown
 
 // Says that on this day, the caller's cell on this topic fits this answer.
@@ -243,6 +243,7 @@ fn every_preview(
   claim every preview in result {
     match question.line {
       _ if everyone.values.is_empty() => preview.fact.answer is :unknown
+      _ if everyone.values.size < promised => preview.fact.answer is :withheld
       none => is_asks_answer(
         preview.fact.answer,
         everyone,
@@ -265,6 +266,7 @@ fn every_preview(
   proof crowd_is_values_and_blanks(list.employees, released, about, day)
   shares = match question.line {
     _ if crowd.values.is_empty() => [crowd.unknown()]
+    _ if crowd.values.size < promised => [crowd.withheld()]
     none => crowd.widen(list.topics[about], promised)
     some(asked) => crowd.split(list.topics[about], asked, promised)
   }
@@ -295,7 +297,7 @@ data Share { answer: Answer, size: Size }
 
 // Divides the crowd for an ASK.
 fn Crowd.widen(self, column: Topic, promised: Promise) -> List<Share> {
-  proved require @values.is_sorted() and @values.size > 0 and @values.size + @blanks >= promised
+  proved require @values.is_sorted() and @values.size >= promised
   claim is_division(result, self, promised)
   claim every share in result {
     is_asks_answer(share.answer, self, column.cuts(@values), promised)
@@ -333,7 +335,7 @@ fn Crowd.widen(self, column: Topic, promised: Promise) -> List<Share> {
 
 // Divides the crowd for a CHECK.
 fn Crowd.split(self, column: Topic, asked: Line, promised: Promise) -> List<Share> {
-  proved require @values.is_sorted() and @values.size > 0 and @values.size + @blanks >= promised
+  proved require @values.is_sorted() and @values.size >= promised
   claim is_division(result, self, promised)
   claim every share in result {
     if must_share(self, promised) {
@@ -378,10 +380,8 @@ fn crowd_on(list: Staff, released: [Fact], about: TopicId, day: time.Date) -> Cr
   Crowd { values: values.sorted(), blanks }
 }
 
-// Telling the blanks from the others would leave too few of one or the other.
-fn Crowd.must_hide_blanks(self, promised: Promise) -> Bool {
-  0 < min(@blanks, @values.size) < promised
-}
+// There are blanks, but too few for an answer of their own.
+fn Crowd.must_hide_blanks(self, promised: Promise) -> Bool { 0 < @blanks < promised }
 
 fn Crowd.unknown(self) -> Share { Share { answer: :unknown, size: @blanks } }
 
@@ -475,7 +475,7 @@ spec fn is_crowd(
 }
 
 spec fn must_share(crowd: Crowd, promised: Int) -> Bool {
-  crowd.blanks > 0 and (crowd.blanks < promised or crowd.values.size < promised)
+  crowd.blanks > 0 and crowd.blanks < promised
 }
 
 spec fn fits_all(employee: Employee, facts: [Fact]) -> Bool {

@@ -42,8 +42,11 @@ fn call(people: [Person], id: Int, promised: Promise, steps: [Step]) -> List<Tex
     Offer { worded, code } =
       caller.offer(Question { about, line }, day) else panic("nothing cancels this")
     Worded { preview, words, .. } = worded.value
+    with_value = count_fitting(people.filter(each => not each.is_blank(subject.name)), told)
     if value is some(text) {
       expect words == plain_model.answer_check(people, id, told, subject.name, text, day, promised)
+    } else if 0 < with_value < promised {
+      expect words == "{subject.name} withheld"
     } else {
       expect words.starts_with("{subject.name} ") and not words.ends_with(" withheld")
       expect subject is not :service
@@ -57,8 +60,7 @@ fn call(people: [Person], id: Int, promised: Promise, steps: [Step]) -> List<Tex
       expect not words.ends_with(" unknown")
     }
 
-    on_record = people.filter(each => not each.is_blank(subject.name))
-    if count_fitting(on_record, told) < promised {
+    if with_value < promised {
       expect words == "{subject.name} unknown" or words == "{subject.name} withheld"
     }
 
@@ -178,7 +180,9 @@ test "an ASK is answered as if the blanks weren't there, and one answer at most 
 
   answers = first_answers(people, promised, subject)
   unknown = "{subject.name} unknown"
-  if on_record.is_empty() or min(blanks, on_record.size) >= promised {
+  if 0 < on_record.size < promised {
+    expect answers.all(words => words == "{subject.name} withheld")
+  } else if on_record.is_empty() or min(blanks, on_record.size) >= promised {
     expect answers.count(words => words == unknown) == blanks
     expect not answers.any(words => words.ends_with(" or unknown"))
   } else {

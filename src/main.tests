@@ -873,10 +873,17 @@ test "a check that has no safe line is withheld from the blanks too" with scenar
 }
 
 test "blanks are counted in the crowd that remains, and not in the whole list" with scenarios {
-  with_pat_and(staff_with_gaps(), () => in_call("oli", () => {
-    expect_release("oli", "ASK office", 3, `office "North/York"`)
-    expect_release("oli", "ASK grade", 3, "grade 3 to 4 or unknown")
-  }))
+  with_pat_and(staff_with_gaps(), () => {
+    in_call("oli", () => {
+      expect_release("oli", "CHECK office North", 9, `office "North"`)
+      expect_release("oli", "ASK grade", 4, "grade 6 to 9 or unknown")
+    })
+
+    in_call("oli", () => {
+      expect_release("oli", "ASK office", 3, `office "North/York"`)
+      expect_release("oli", "ASK grade", 3, "grade withheld")
+    })
+  })
 }
 
 test "too few values among many blanks leave one answer for everyone" with scenarios {
@@ -884,7 +891,7 @@ test "too few values among many blanks leave one answer for everyone" with scena
   with_pat_and(list, () => {
     id = each("ann", "cal")
     expect_previews([
-      (id, "ASK office", `5 office "Kew" or "York" or unknown`),
+      (id, "ASK office", "5 office withheld"),
       (id, "CHECK office York", "5 office withheld"),
     ])
   })
