@@ -854,14 +854,58 @@ test "a lone blank shares the last answer to an ASK, and changes no other" with 
   })
 }
 
-test "a lone blank has a check withheld from everyone, until she's left out" with scenarios {
+test "a lone blank shares the smaller side of a check" with scenarios {
   with_pat_and("{demo_staff}{olis_row}\n", () => {
-    expect_previews([("oli", "CHECK grade 4", "15 grade withheld")])
+    expect_previews([
+      ("oli", "CHECK grade 4", "6 grade under 4, or unknown"),
+      ("bea", "CHECK grade 4", "9 grade 4 or more"),
+    ])
+
+    in_call("ann", () => {
+      expect_release("ann", "CHECK grade 4", 6, "grade under 4, or unknown")
+      expect put("ann", "ASK grade").text == "PREVIEW 6 grade 3 or unknown"
+    })
+
     in_call("ida", () => {
-      expect_release("ida", "CHECK grade 4", 15, "grade withheld")
       expect_release("ida", "CHECK office North", 6, `office not "North"`)
       expect_release("ida", "CHECK grade 20", 6, "grade under 20")
     })
+  })
+}
+
+test "she does so when the line moves, or has every value on one side" with scenarios {
+  with_pat_and("{demo_staff}{olis_row}\n", () => expect_previews([
+    ("hal", "CHECK grade 9", "4 grade 7 or more, or unknown"),
+    ("oli", "CHECK grade 9", "4 grade 7 or more, or unknown"),
+    ("ann", "CHECK grade 9", "11 grade under 7"),
+    ("ann", "CHECK grade 20", "15 grade under 20, or unknown"),
+    ("oli", "CHECK grade 20", "15 grade under 20, or unknown"),
+    ("oli", "CHECK grade 1", "15 grade 1 or more, or unknown"),
+  ]))
+}
+
+test "she does so in a column of names or dates" with scenarios {
+  with_pat_and("{demo_staff}sam,,4,\n", () => expect_previews([
+    ("sam", "CHECK office North", `7 office not "North", or unknown`),
+    ("ida", "CHECK office North", `7 office not "North", or unknown`),
+    ("ann", "CHECK office North", `8 office "North"`),
+    ("sam", "CHECK service 5", "5 service under 5 years on 2027-01-09, or unknown"),
+    ("ann", "CHECK service 5", "10 service 5 or more years on 2027-01-09"),
+  ]))
+}
+
+test "a tie puts her under the line, and she doesn't help to place it" with scenarios {
+  (grades, preview) = each(
+    (",3,3,3,4,4,4", "4 grade under 4, or unknown"),
+    (",3,3,4", "4 grade withheld"),
+    (",,,3,3,4", "6 grade withheld"),
+  )
+
+  var list = "id,grade:number\n"
+  for id, grade in grades.split(',').list() { list.add("{id},{grade}\n") }
+  with_staff(list, ids_in(list), () => {
+    _ = send("pat", "ADVISE {token("pat")}")
+    expect_previews([("0", "CHECK grade 4", preview)])
   })
 }
 
