@@ -250,14 +250,10 @@ fn every_preview(
         list.topics[question.about].cuts(everyone.values),
         promised,
       )
-      some(asked) => if must_share(everyone, promised) {
-        preview.fact.answer is :withheld
-      } else {
-        is_checks_answer(
-          preview.fact.answer,
-          list.topics[question.about].place_line(asked, everyone.values, promised),
-        )
-      }
+      some(asked) => is_checks_answer(
+        preview.fact.answer,
+        list.topics[question.about].place_line(asked, everyone.values, promised),
+      )
     }
   }
 
@@ -338,11 +334,7 @@ fn Crowd.split(self, column: Topic, asked: Line, promised: Promise) -> List<Shar
   proved require @values.is_sorted() and @values.size >= promised
   claim is_division(result, self, promised)
   claim every share in result {
-    if must_share(self, promised) {
-      share.answer is :withheld
-    } else {
-      is_checks_answer(share.answer, column.place_line(asked, @values, promised))
-    }
+    is_checks_answer(share.answer, column.place_line(asked, @values, promised))
   }
 
   // What's withheld is withheld from the blanks too, or it would say that the caller has a value.

@@ -40,7 +40,7 @@ pub fn is_true_of(person: Person, words: Str) -> Bool {
     ("office" | "grade" | "service", some("withheld")) => true
     (topic, some("unknown")) => person.is_blank(topic)
     (topic, _) if words.strip_suffix(" or unknown") is some(rest) =>
-      person.is_blank(topic) or is_true_of(person, rest)
+      person.is_blank(topic) or is_true_of(person, rest.trim_suffix(","))
     ("office", some(names)) if names.strip_prefix("not ") is some(name) =>
       person.office is not none and not is_true_of(person, "office {name}")
     ("office", some(names)) => read_names(names).any(name => works_in(person, name))
@@ -117,16 +117,24 @@ pub fn answer_check(
 ) -> Text {
   crowd = people.filter(person => facts.all(words => is_true_of(person, words)))
   unknown = "{topic} unknown"
-  if count_fitting(crowd, [unknown]) == crowd.size { return unknown }
+  blanks = count_fitting(crowd, [unknown])
+  if blanks == crowd.size { return unknown }
 
   for tried, line in [copy value] + other_lines(crowd, topic, value, day) {
     (yes, no) = sides(topic, line, day)
-    answers = [yes, no, unknown]
-    counts = answers.map(words => count_fitting(crowd, [words]))
-    is_safe = counts.all(count => count == 0 or count >= promised)
-    if is_safe and (tried == 0 or min(counts[0], counts[1]) > 0) {
-      return answers.first_where(words => is_true_of(people[id], words)) else panic("one is true")
+    (yeses, noes) = (count_fitting(crowd, [yes]), count_fitting(crowd, [no]))
+    is_safe = [yeses, noes].all(count => count >= promised or (count == 0 and tried == 0))
+    if not is_safe { continue }
+
+    answers: List<Text> = if blanks == 0 or blanks >= promised {
+      [yes, no, unknown]
+    } else if noes == 0 or 0 < yeses < noes {
+      ["{yes}, or unknown", no]
+    } else {
+      [yes, "{no}, or unknown"]
     }
+
+    return answers.first_where(words => is_true_of(people[id], words)) else panic("one is true")
   }
 
   "{topic} withheld"
