@@ -1,8 +1,7 @@
 # Notes
 
 ## Open questions
-- **What should be answered when too few in the crowd have a blank cell, or too few have a value?** The ticket gives every blank `unknown` and answers the rest from their values, but one contractor's `grade unknown` would name her (rule 1). Nor can she alone be given something vaguer, since that would name her too (rule 4). We keep those rules. An `ASK` is widened, so the blanks share the answer that has the crowd's last value, as in `grade 7 to 9 or unknown`, and other answers are as the ticket says. A `CHECK` is `withheld` for everyone, as a blank is on neither side of its line. So one blank in the crowd stops checks on its topic, until an approved answer leaves that person out.
-- **Should a blank get `unknown` when a check is withheld from those who have a value?** The ticket says so, but rule 9 says that it's withheld for everyone or for nobody, and `withheld` would come to mean "has a value". We keep rule 9, so she gets `withheld` too.
+None.
 
 ## Rules that must always hold
 1. Everything that I've released in a call, taken together, fits at least the promised number of employees, however checks and other questions are mixed.
@@ -13,7 +12,7 @@
 6. What's said in my call reaches only the other person in it, and can't pass for a verified fact on a client that marks where lines begin.
 7. My adviser learns nothing from my codes, right or wrong.
 8. No speech reaches anyone with `FACT` or `PREVIEW` in it, unless a capital from A to Z follows directly.
-9. Where a check's line falls, and whether it's withheld, is the same for everyone in my crowd. Approving a side takes from my crowd only those across that line and those whose cell is blank. Approving `unknown` takes only those who have a value.
+9. Where a check's line falls, whether it's withheld, and which side the blanks share, are the same for everyone in my crowd. Approving a side takes from my crowd only those across that line, and those whose cell is blank unless they share my side. Approving `unknown` takes only those who have a value.
 10. Unless I approve it, a check tells my adviser nothing about me or my crowd. The owner accepts that its speed may hint at the crowd's size.
 11. If my cell is blank, my adviser is never told that I have a value there.
 12. A staff list with no blank cells, if it's still accepted, gets exactly the answers that it got before blanks were accepted.
@@ -25,7 +24,7 @@
 - Nor does it start with fewer employees than the promise, a blank or repeated id, a short row, a malformed cell (such as one of spaces), a name that's also a group (`North` beside `North/York`), or a token that's both a caller's and an adviser's. It exits with 2.
 - A topic's name is made of lower-case letters, digits, `-` and `_`.
 - An empty cell, quoted or not, means that nothing is on record. Its answer is `unknown`, which can't be checked for. An approved `ASK` uses up its topic even then.
-- A question always gets a preview. If nothing narrower is safe, the answer to an `ASK` covers the whole crowd that remains.
+- A question always gets a preview. If nothing narrower is safe, the answer to an `ASK` covers the whole crowd that remains, or is `withheld` under rule 14.
 - Earlier questions get the narrower answers, so an adviser should ask first for what matters most.
 - An adviser isn't shown a declined answer or a crowd's size. She may repeat a declined `ASK`, but not an approved one. She may check a topic any number of times, before or after its `ASK`.
 - `APPROVE`'s refusals come in this order: `no-such-topic`, `no-call`, `not-asked`, `wrong-code`. `DECLINE` has the first three, in that order.

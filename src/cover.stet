@@ -14,8 +14,8 @@ import ./widening
 pub type Answer =
   // For an ASK. With `or_unknown`, it also fits those whose cell is blank.
   | one_of(List<Int>, or_unknown: Bool)
-  // For a CHECK. A blank is on neither side.
-  | side(Line, is_inside: Bool)
+  // For a CHECK. A blank is on neither side, so she too fits only with `or_unknown`.
+  | side(Line, is_inside: Bool, or_unknown: Bool)
   // For either. `withheld` fits everyone, and `unknown` just those whose cell is blank.
   | withheld
   | unknown
@@ -32,7 +32,11 @@ fn Fact.fits(self, employee: Employee) -> Bool {
   own = employee.value(@about, @day)
   match @answer {
     :one_of(values, or_unknown) => if own is some(value) { values.has(value) } else { or_unknown }
-    :side(line, is_inside) => own is some(value) and line.has(value) == is_inside
+    :side(line, is_inside, or_unknown) => if own is some(value) {
+      line.has(value) == is_inside
+    } else {
+      or_unknown
+    }
     :withheld => true
     :unknown => own is none
   }
@@ -50,7 +54,8 @@ pub fn Fact.words(self, list: Staff) -> Text {
   answer = match @answer {
     :one_of(values, false) => column.describe(values, @day)
     :one_of(values, true) => "{column.describe(values, @day)} or unknown"
-    :side(line, is_inside) => column.describe_side(line, is_inside, @day)
+    :side(line, is_inside, false) => column.describe_side(line, is_inside, @day)
+    :side(line, is_inside, true) => "{column.describe_side(line, is_inside, @day)}, or unknown"
     :withheld => "withheld"
     :unknown => "unknown"
   }
@@ -230,7 +235,9 @@ fn every_preview(
 
   // Nothing is unknown in a crowd that has no blanks.
   claim if listed_blanks(list.employees, released, question.about, day) == 0 {
-    every preview in result { preview.fact.answer is not :unknown | :one_of(_, true) }
+    every preview in result {
+      preview.fact.answer is not :unknown | :one_of(_, true) | :side(_, _, true)
+    }
   }
 
   // Blanks can't hide a colleague's value. None is shown unless the promised number have one.
@@ -252,7 +259,9 @@ fn every_preview(
       )
       some(asked) => is_checks_answer(
         preview.fact.answer,
+        everyone,
         list.topics[question.about].place_line(asked, everyone.values, promised),
+        promised,
       )
     }
   }
@@ -334,23 +343,37 @@ fn Crowd.split(self, column: Topic, asked: Line, promised: Promise) -> List<Shar
   proved require @values.is_sorted() and @values.size >= promised
   claim is_division(result, self, promised)
   claim every share in result {
-    is_checks_answer(share.answer, column.place_line(asked, @values, promised))
+    is_checks_answer(share.answer, self, column.place_line(asked, @values, promised), promised)
   }
 
   // What's withheld is withheld from the blanks too, or it would say that the caller has a value.
-  if @must_hide_blanks(promised) { return [@withheld()] }
   line = column.place_line(asked, @values, promised) else return [@withheld()]
+  inside = line.count_side(@values, true)
+  outside = line.count_side(@values, false)
 
-  shares = [@side(line, true), @side(line, false), @unknown()]
-  shares.filter(share => share.size > 0)
+  // Blanks that can't have an answer of their own share the smaller side, or the only one.
+  must_hide_blanks = @must_hide_blanks(promised)
+  is_inside_shared = outside == 0 or 0 < inside < outside
+  var shares = List<Share>()
+  if inside > 0 {
+    shares.push(@side(line, true, must_hide_blanks and is_inside_shared))
+  }
+
+  if outside > 0 {
+    shares.push(@side(line, false, must_hide_blanks and not is_inside_shared))
+  }
+
+  if @blanks > 0 and not must_hide_blanks { shares.push(@unknown()) }
+  shares
 }
 
-fn Crowd.side(self, line: Line, is_inside: Bool) -> Share {
+fn Crowd.side(self, line: Line, is_inside: Bool, or_unknown: Bool) -> Share {
   proved require @values.is_sorted()
-  claim result.answer == :side(line, is_inside) and result.size == @count(result.answer)
-  claim result.size == topic.side_size(@values, line, is_inside)
+  claim result.answer == :side(line, is_inside, or_unknown) and result.size == @count(result.answer)
+  claim result.size >= topic.side_size(@values, line, is_inside)
 
-  Share { answer: :side(line, is_inside), size: line.count_side(@values, is_inside) }
+  size = line.count_side(@values, is_inside) + if or_unknown { @blanks } else { 0 }
+  Share { answer: :side(line, is_inside, or_unknown), size }
 }
 
 // Everyone who fits what's been released: their values on one topic, in order, and how many of them
@@ -388,13 +411,15 @@ spec fn value_of(employee: Employee, about: TopicId, day: time.Date) -> Int? {
 spec fn allows(answer: Answer, value: Int) -> Bool {
   match answer {
     :one_of(values, _) => values.has(value)
-    :side(line, is_inside) => topic.is_yes(line, value) == is_inside
+    :side(line, is_inside, _) => topic.is_yes(line, value) == is_inside
     :withheld => true
     :unknown => false
   }
 }
 
-spec fn allows_blank(answer: Answer) -> Bool { answer is :unknown | :withheld | :one_of(_, true) }
+spec fn allows_blank(answer: Answer) -> Bool {
+  answer is :unknown | :withheld | :one_of(_, true) | :side(_, _, true)
+}
 
 spec fn allows_cell(answer: Answer, cell: Int?) -> Bool {
   if cell is some(value) { allows(answer, value) } else { allows_blank(answer) }
@@ -446,10 +471,17 @@ spec fn is_asks_answer(answer: Answer, crowd: Crowd, cuts: [widening.Cut], promi
   }
 }
 
-spec fn is_checks_answer(answer: Answer, placed: Line?) -> Bool {
+// Those who have a value get their side. Blanks get an answer of their own if they can. Otherwise
+// they share the only side, or the one with fewer people, which on a tie is the outside.
+spec fn is_checks_answer(answer: Answer, crowd: Crowd, placed: Line?, promised: Int) -> Bool {
   match answer {
-    :side(line, _) => placed == line
-    :unknown => placed is not none
+    :side(line, is_inside, or_unknown) => {
+      here = topic.side_size(crowd.values, line, is_inside)
+      across = topic.side_size(crowd.values, line, not is_inside)
+      is_shared = across == 0 or here < across or (here == across and not is_inside)
+      placed == line and here > 0 and or_unknown == (must_share(crowd, promised) and is_shared)
+    }
+    :unknown => placed is not none and not must_share(crowd, promised)
     :withheld => placed is none
     :one_of(_, _) => false
   }
