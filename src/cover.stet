@@ -204,8 +204,8 @@ pub fn Cover.decline(edit self, about: TopicId) -> Bool {
   true
 }
 
-// Returns the previews that the crowd would get. Nothing from here down is told who the caller is,
-// so neither the answers nor the time that they take can depend on her.
+// Returns the previews that the crowd would get. It isn't told who the caller is, so neither the
+// answers nor the time that they take can depend on her.
 fn every_preview(
   list: Staff,
   released: [Fact],
@@ -277,6 +277,12 @@ fn every_preview(
   }
 
   prove is_division(shares, crowd, promised)
+  prove if crowd.blanks == 0 {
+    every share in shares {
+      share.answer is not :unknown | :one_of(_, true) | :side(_, _, true)
+    }
+  }
+
   previews = shares.map(share => Preview {
     fact: Fact { about, day, answer: share.answer },
     crowd: share.size,
@@ -293,6 +299,8 @@ fn every_preview(
   } by {
     crowd_has_each_cell(list.employees, released, employee, about, day)
   }
+
+  prove every at, share in shares { previews[at].fact.answer == share.answer }
 
   previews
 }
@@ -548,10 +556,9 @@ proof fn answer_counts_group(
 
   claim group.size == values.count(value => allows(answer, value))
 
-  widening.group_is_whole(values, own, cuts, promised)
-
   // The group and the answer pick out the same values, so they count the same.
   count_same(values, value => group.has(value), value => allows(answer, value))
+  widening.group_is_whole(values, own, cuts, promised)
 }
 
 proof fn values_count_the_crowd(list: Staff, released: [Fact], fact: Fact, crowd: Crowd) {
