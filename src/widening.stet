@@ -23,13 +23,15 @@ pub fn divide(take values: Group, cuts: [Cut], promised: Int) -> List<Group> {
 
   var parts = List<Group>()
   for done, cut in cuts {
-    // Those who remain are one group so far. A part that was taken out may divide further.
     invariant values.is_sorted() and values.size > 0
+
+    // Those who remain are one group so far. A part that was taken out may divide further.
     invariant is_final(values, old values, cuts[..done], promised)
     invariant every part in parts {
       part.is_sorted() and part.size > 0 and is_on_the_way(part, old values, cuts, promised)
     }
 
+    // Nobody is lost.
     invariant every value in old values { values.has(value) or is_in_one(value, parts) }
 
     proof cut_is_on_the_way(old values, values, cuts, done, promised)
