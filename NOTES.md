@@ -1,7 +1,7 @@
 # Notes
 
 ## Open questions
-None.
+- **Is the timing that remains acceptable under rule 13?** Junk lines no longer tell an adviser anything. But if a caller's client leaves a preview of hundreds of KB unread, and it doesn't fit in her connection, the relay has nothing to write for a `SAY` or a `HANGUP`, and an adviser on loopback can time that. README.md has the figures. Only previews of equal length would remove it, and the ticket keeps them as they are, so we take it as a limit.
 
 ## Rules that must always hold
 1. Everything that I've released in a call, taken together, fits at least the promised number of employees, however checks and other questions are mixed.
