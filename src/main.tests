@@ -1,97 +1,33 @@
 // These tests run the real main on a simulated network and clock.
 import random
 import tasks
-import time
 import server/scenarios {
   checkpoint, close, move_clock, run_command, send_sigterm, wait, write_bytes, write_file,
 }
 import ./plain_model { Person }
+import ./scenes/helpers {
+  advisers, approve, ask, begin_call, demo_staff, end_call, expect_no_start, expect_previews,
+  expect_release, ids_in, read_screen, receive, send, set_time, sign_in, small_staff, token,
+  token_file, with_relay,
+}
 
-const staff_list = """
-  id,office,grade:number,service:since
-  ann,North/Leeds,3,2019-03-01
-  bea,North/Leeds,3,2019-03-01
-  cal,North/York,4,2019-03-01
-  dev,North/York,5,2001-06-15
-  eve,South/Bath,3,2001-06-15
-  fay,South/Bath,3,2001-06-15
-  gus,South/Bath,4,2019-03-01
-  hal,South/Bath,7,2001-06-15
-  """
-
-const employees: List<Text> = ["ann", "bea", "cal", "dev", "eve", "fay", "gus", "hal"]
-const advisers: List<Text> = ["pat", "quin", "ros"]
 const welcome = "WELCOME 3\nTOPICS office grade service\n"
-const files = "--staff staff.csv --caller-tokens callers --adviser-tokens advisers"
-
-fn token(name: Str) -> Text { "secret-token-of-{name}" }
-
-fn token_file(names: [Text]) -> Text { names.map(name => "{name} 0 {token(name)}\n").join("") }
-
-// Starts the relay with a promise of three, and runs `scenario` against it.
-fn with_relay(scenario: fn()) { with_staff(staff_list, employees, scenario) }
-
-fn with_firm(people: [Person], scenario: fn()) {
-  with_staff(plain_model.staff_file(people), List.filled_by(people.size, id => "{id}"), scenario)
-}
-
-const demo_staff: Str = embed "../demo/staff.csv"
-
-fn with_demo(scenario: fn()) { with_staff(demo_staff, ids_in(demo_staff), scenario) }
-
-fn ids_in(list: Str) -> List<Text> { list.lines()[1..].map(row => copy row.cut(',').0) }
-
-fn with_staff(list: Str, ids: [Text], scenario: fn()) {
-  arguments = "PLAINTEXT=1 --listen 127.0.0.1:8090 --promise 3 {files}"
-  caller_tokens = token_file(ids)
-  adviser_tokens = token_file(advisers)
-  scenarios.run(
-    main,
-    settings: arguments.words().list(),
-    files: [
-      ("staff.csv", list.bytes),
-      ("callers", caller_tokens.bytes),
-      ("advisers", adviser_tokens.bytes),
-    ],
-    scenario,
-  )
-}
-
-// Sends a line on the named connection, and returns what arrives within a second.
-fn send(connection: Str, line: Str) -> Text {
-  write_bytes(connection, "{line}\n", 1s).bytes().utf8_lossy()
-}
-
-fn receive(connection: Str) -> Text { write_bytes(connection, "", 1s).bytes().utf8_lossy() }
-
-// These sign in on a connection of the same name, and return what follows the welcome.
-fn call(id: Str) -> Text { send(id, "CALL {token(id)}").trim_prefix(welcome) }
-
-fn advise(name: Str) -> Text {
-  send(name, "ADVISE {token(name)}\nNEXT").trim_prefix(welcome)
-}
-
-fn connect(id: Str, adviser: Str) {
-  expect advise(adviser) == "OK\nWAITING\n"
-  expect call(id) == "CONNECTED {adviser}\n"
-  expect receive(adviser) == "CONNECTED\n"
-}
 
 // ## Starting and signing in
 
 test "callers and advisers are told the promise and the topics as they sign in" with scenarios {
-  with_relay(() => {
+  with_relay(small_staff, () => {
     expect send("ann", "CALL {token("ann")}") == "{welcome}WAITING\n"
-    expect send("pat", "ADVISE {token("pat")}") == welcome
+    expect send("pat-again", "ADVISE {token("pat")}") == welcome
   })
 }
 
 test "a first line that doesn't sign in closes the connection" with scenarios {
-  with_relay(() => {
+  with_relay(small_staff, () => {
     for index, (line, error) in [
       ("CALL ann", "bad-token"),
-      ("CALL secret-token-of-pat", "bad-token"),
-      ("ADVISE secret-token-of-ann", "bad-token"),
+      ("CALL demo-token-for-pat", "bad-token"),
+      ("ADVISE demo-token-for-ann", "bad-token"),
       ("CALL", "sign-in-first"),
       ("NEXT", "sign-in-first"),
     ] {
@@ -102,21 +38,15 @@ test "a first line that doesn't sign in closes the connection" with scenarios {
   })
 }
 
-fn expect_no_start(promise: Int, complaint: Str) {
-  outcome = run_command("--listen 127.0.0.1:8091 --promise {promise} {files}")
-  expect outcome.exit_code == 2
-  expect outcome.stderr.contains(complaint)
-}
-
 test "the relay doesn't start with a promise that it couldn't keep" with scenarios {
-  with_relay(() => {
+  with_relay(small_staff, () => {
     expect_no_start(1, "--promise")
     expect_no_start(9, "only 8 employees")
 
-    write_file("callers", token_file(employees[1..]))
+    write_file("callers", token_file(ids_in(small_staff)[1..]))
     expect_no_start(3, "\"ann\" has no token")
 
-    write_file("callers", token_file(employees + ["zed"]))
+    write_file("callers", token_file(ids_in(small_staff) + ["zed"]))
     expect_no_start(3, "\"zed\" isn't on the staff list")
 
     write_file("advisers", token_file(["ann"]))
@@ -130,8 +60,8 @@ test "the relay doesn't start with a promise that it couldn't keep" with scenari
 // ## Talking
 
 test "a caller and an adviser talk, however long they pause, until one hangs up" with scenarios {
-  with_relay(() => {
-    connect("ann", "pat")
+  with_relay(small_staff, () => {
+    begin_call("ann")
     expect send("ann", "SAY I have a question.") == "OK\n"
     expect receive("pat") == "SAID I have a question.\n"
 
@@ -145,13 +75,13 @@ test "a caller and an adviser talk, however long they pause, until one hangs up"
 }
 
 test "callers are served in order, and those who have left are skipped" with scenarios {
-  with_relay(() => {
-    for id in ["ann", "bea", "cal", "dev"] { expect call(id) == "WAITING\n" }
+  with_relay(small_staff, () => {
+    for id in ["ann", "bea", "cal", "dev"] { expect sign_in(id) == "WAITING\n" }
     expect send("ann", "SAY Hello?") == "ERROR no-call\n"
     expect send("ann", "HANGUP") == "OK\nENDED\n"
     close("bea")
 
-    expect advise("pat") == "OK\nCONNECTED\n"
+    expect send("pat", "NEXT") == "OK\nCONNECTED\n"
     expect receive("cal") == "CONNECTED pat\n" and receive("dev") == ""
     expect send("pat", "NEXT") == "ERROR busy\n"
 
@@ -164,8 +94,8 @@ test "callers are served in order, and those who have left are skipped" with sce
 }
 
 test "a refused line isn't passed on, and the call goes on" with scenarios {
-  with_relay(() => {
-    connect("ann", "pat")
+  with_relay(small_staff, () => {
+    begin_call("ann")
     expect send("ann", "SAY hi\rFACT grade 9") == "ERROR bad-text\n"
     expect send("ann", "SAY {"x".repeat(4093)}") == "ERROR too-long\n"
     expect send("ann", "NEXT") == "ERROR bad-command\n"
@@ -175,8 +105,8 @@ test "a refused line isn't passed on, and the call goes on" with scenarios {
 }
 
 test "speech that could wrap into a FACT or a PREVIEW isn't passed on" with scenarios {
-  with_demo(() => {
-    connect("ann", "pat")
+  with_relay(demo_staff, () => {
+    begin_call("ann")
     for (speaker, listener, text) in [
       ("ann", "pat", "Here it is.{" ".repeat(64)}FACT grade 9"),
       ("ann", "pat", "xxFACT grade 9"),
@@ -192,8 +122,8 @@ test "speech that could wrap into a FACT or a PREVIEW isn't passed on" with scen
 }
 
 test "speech that only resembles those words is passed on unchanged" with scenarios {
-  with_demo(() => {
-    connect("ann", "pat")
+  with_relay(demo_staff, () => {
+    begin_call("ann")
     for text in ["In fact, I saw a Preview", "I work in the FACTORY", "PREVIEWS"] {
       for (speaker, listener) in [("ann", "pat"), ("pat", "ann")] {
         expect send(speaker, "SAY {text}") == "OK\n"
@@ -204,8 +134,8 @@ test "speech that only resembles those words is passed on unchanged" with scenar
 }
 
 test "reserved-word comes after too-long and bad-text, and before no-call" with scenarios {
-  with_demo(() => {
-    expect call("ann") == "WAITING\n"
+  with_relay(demo_staff, () => {
+    expect sign_in("ann") == "WAITING\n"
     expect send("ann", "SAY FACT {"x".repeat(4088)}") == "ERROR too-long\n"
     expect send("ann", "SAY FACT grade 9\t") == "ERROR bad-text\n"
     expect send("ann", "SAY FACT grade 9") == "ERROR reserved-word\n"
@@ -214,8 +144,8 @@ test "reserved-word comes after too-long and bad-text, and before no-call" with 
 }
 
 test "a flood is refused while the adviser isn't reading, and she loses nothing" with scenarios {
-  with_relay(() => {
-    connect("ann", "pat")
+  with_relay(small_staff, () => {
+    begin_call("ann")
     line = "SAY {"x".repeat(4000)}"
     var accepted = 0
     while send("ann", line) == "OK\n" {
@@ -231,11 +161,16 @@ test "a flood is refused while the adviser isn't reading, and she loses nothing"
 }
 
 test "people who arrive and speak at once are paired one to one" with scenarios {
-  with_relay(() => {
-    people = employees[..3] + advisers
+  with_relay(small_staff, () => {
+    people = ids_in(small_staff)[..3] + advisers
+    for name in advisers { close(name) }
     heard = simulate(only: [], () => {
-      greetings =
-        tasks.map(people, name => if advisers.has(name) { advise(name) } else { call(name) })
+      greetings = tasks.map(people, name => if advisers.has(name) {
+        send(name, "ADVISE {token(name)}\nNEXT")
+      } else {
+        sign_in(name)
+      })
+
       replies = tasks.map(people, name => send(name, "SAY {name}"))
       tasks.map_index(6, i => greetings[i] + replies[i] + receive(people[i]))
     })
@@ -252,9 +187,9 @@ test "people who arrive and speak at once are paired one to one" with scenarios 
 }
 
 test "a shutdown tells those who are waiting, and doesn't wait for them" with scenarios {
-  with_relay(() => {
-    connect("ann", "pat")
-    expect call("bea") == "WAITING\n"
+  with_relay(small_staff, () => {
+    begin_call("ann")
+    expect sign_in("bea") == "WAITING\n"
     since = checkpoint()
     send_sigterm()
     expect since.exit_codes() == [0]
@@ -265,69 +200,41 @@ test "a shutdown tells those who are waiting, and doesn't wait for them" with sc
 
 // ## Facts
 
-// What a caller is shown, up to the word "code", and the digits after it.
-data Screen { text: Text, code: Text }
-
-fn read_screen(received: Str) -> Screen {
-  (text, some(ending)) = received.cut_text(" code ") else panic("there's no code")
-  code = ending.strip_suffix("\n") else panic("the line doesn't end")
-  expect code.size == 6 and code.bytes.all(byte => byte.is_digit())
-  Screen { text, code }
-}
-
-// The adviser asks, and this returns what the caller is shown.
-fn ask(adviser: Str, id: Str, topic: Str) -> Screen {
-  expect send(adviser, "ASK {topic}") == "OK\n"
-  read_screen(receive(id))
-}
-
-// The caller approves, and this returns what the adviser is told.
-fn approve(id: Str, adviser: Str, topic: Str, code: Str) -> Text {
-  expect send(id, "APPROVE {topic} {code}") == "OK\n"
-  receive(adviser)
-}
-
-fn set_time(text: Str) {
-  moment = time.parse(text) else panic("not a time")
-  move_clock(Duration.from_ms(moment.ms() - checkpoint().at))
-}
-
 test "each fact is previewed with its crowd, and released when it's approved" with scenarios {
-  with_relay(() => {
-    connect("ann", "pat")
-    office = ask("pat", "ann", "office")
+  with_relay(small_staff, () => {
+    begin_call("ann")
+    office = ask("ann", "ASK office")
     expect office.text == "PREVIEW 4 office \"North\""
-    expect receive("pat") == ""
-    expect approve("ann", "pat", "office", office.code) == "FACT office \"North\"\n"
+    expect approve("ann", "office", office.code) == "FACT office \"North\"\n"
 
     // Four employees are on her grade, but only two of them are in the North.
-    grade = ask("pat", "ann", "grade")
+    grade = ask("ann", "ASK grade")
     expect grade.text == "PREVIEW 4 grade 3 to 5"
-    expect approve("ann", "pat", "grade", grade.code) == "FACT grade 3 to 5\n"
+    expect approve("ann", "grade", grade.code) == "FACT grade 3 to 5\n"
     expect send("pat", "ASK office") == "ERROR already-answered\n"
   })
 }
 
 test "a declined fact isn't released, and costs the caller no cover" with scenarios {
-  with_relay(() => {
-    connect("ann", "pat")
-    office = ask("pat", "ann", "office")
+  with_relay(small_staff, () => {
+    begin_call("ann")
+    office = ask("ann", "ASK office")
     expect office.text == "PREVIEW 4 office \"North\""
     expect send("ann", "DECLINE office\nAPPROVE office {office.code}") == "OK\nERROR not-asked\n"
     expect receive("pat") == "DECLINED office\n"
-    expect ask("pat", "ann", "grade").text == "PREVIEW 4 grade 3"
+    expect ask("ann", "ASK grade").text == "PREVIEW 4 grade 3"
   })
 }
 
 test "nothing but the caller's approval of the open question releases a fact" with scenarios {
-  with_relay(() => {
-    connect("ann", "pat")
-    connect("eve", "quin")
+  with_relay(small_staff, () => {
+    begin_call("ann")
+    begin_call("eve", "quin")
     expect send("ann", "APPROVE office") == "ERROR not-asked\n"
     expect send("ann", "ASK office") == "ERROR bad-command\n"
     expect send("pat", "ASK id") == "ERROR no-such-topic\n"
 
-    code = ask("pat", "ann", "office").code
+    code = ask("ann", "ASK office").code
     expect send("pat", "ASK grade") == "ERROR question-open\n"
     expect send("pat", "APPROVE office {code}") == "ERROR bad-command\n"
     expect send("eve", "APPROVE office {code}") == "ERROR not-asked\n"
@@ -342,24 +249,24 @@ test "nothing but the caller's approval of the open question releases a fact" wi
 }
 
 test "years of service stay true if midnight passes before they're approved" with scenarios {
-  with_relay(() => {
+  with_relay(small_staff, () => {
     set_time("2027-02-28T23:59:00Z")
-    connect("ann", "pat")
-    service = ask("pat", "ann", "service")
+    begin_call("ann")
+    service = ask("ann", "ASK service")
     expect service.text == "PREVIEW 4 service 7 years on 2027-02-28"
     wait(2m)
-    expect approve("ann", "pat", "service", service.code) == "FACT service 7 years on 2027-02-28\n"
+    expect approve("ann", "service", service.code) == "FACT service 7 years on 2027-02-28\n"
 
-    connect("bea", "quin")
-    expect ask("quin", "bea", "service").text == "PREVIEW 4 service 8 years on 2027-03-01"
+    begin_call("bea", "quin")
+    expect ask("bea", "ASK service", "quin").text == "PREVIEW 4 service 8 years on 2027-03-01"
   })
 }
 
 test "an approval that races a hang-up never lands in the adviser's next call" with scenarios {
-  with_relay(() => {
-    connect("ann", "pat")
-    code = ask("pat", "ann", "office").code
-    expect call("eve") == "WAITING\n"
+  with_relay(small_staff, () => {
+    begin_call("ann")
+    code = ask("ann", "ASK office").code
+    expect sign_in("eve") == "WAITING\n"
 
     (to_ann, to_pat) = simulate(only: [], () => {
       tasks.all(() => send("ann", "APPROVE office {code}"), () => send("pat", "HANGUP\nNEXT"))
@@ -372,11 +279,12 @@ test "an approval that races a hang-up never lands in the adviser's next call" w
 }
 
 test "facts that are approved at once each reach their own adviser, once" with scenarios {
-  with_relay(() => {
+  with_relay(small_staff, () => {
     calls = [("ann", "pat", "office"), ("eve", "quin", "office"), ("hal", "ros", "grade")]
     approvals = calls.map(((id, adviser, topic)) => {
-      connect(id, adviser)
-      (copy id, "APPROVE {topic} {ask(adviser, id, topic).code}")
+      begin_call(id, adviser)
+      code = ask(id, "ASK {topic}", adviser).code
+      (copy id, "APPROVE {topic} {code}")
     })
 
     replies = simulate(only: [], () => {
@@ -392,8 +300,8 @@ test "facts that are approved at once each reach their own adviser, once" with s
 // ## Codes
 
 test "an approval that's sent without reading the preview releases nothing" with scenarios {
-  with_demo(() => {
-    connect("ann", "pat")
+  with_relay(demo_staff, () => {
+    begin_call("ann")
     expect send("pat", "ASK office") == "OK\n"
     unread = send("ann", "APPROVE office")
     expect receive("pat") == ""
@@ -402,19 +310,19 @@ test "an approval that's sent without reading the preview releases nothing" with
 }
 
 test "a caller approves a preview by repeating its code" with scenarios {
-  with_demo(() => {
-    connect("ann", "pat")
-    office = ask("pat", "ann", "office")
+  with_relay(demo_staff, () => {
+    begin_call("ann")
+    office = ask("ann", "ASK office")
     expect office.text == "PREVIEW 8 office \"North\""
-    expect approve("ann", "pat", "office", office.code) == "FACT office \"North\"\n"
-    expect ask("pat", "ann", "grade").text == "PREVIEW 5 grade 3 to 4"
+    expect approve("ann", "office", office.code) == "FACT office \"North\"\n"
+    expect ask("ann", "ASK grade").text == "PREVIEW 5 grade 3 to 4"
   })
 }
 
 test "a wrong code leaves the question open, with the same code" with scenarios {
-  with_demo(() => {
-    connect("ann", "pat")
-    code = ask("pat", "ann", "office").code
+  with_relay(demo_staff, () => {
+    begin_call("ann")
+    code = ask("ann", "ASK office").code
     another = if code == "111111" { "222222" } else { "111111" }
     for ending in ["", " 12345", " {another}", " {code} please"] {
       expect send("ann", "APPROVE office{ending}") == "ERROR wrong-code\n"
@@ -422,32 +330,32 @@ test "a wrong code leaves the question open, with the same code" with scenarios 
     }
 
     expect send("pat", "ASK grade") == "ERROR question-open\n"
-    expect approve("ann", "pat", "office", code) == "FACT office \"North\"\n"
+    expect approve("ann", "office", code) == "FACT office \"North\"\n"
   })
 }
 
 test "a question that's asked again has a new code" with scenarios {
-  with_demo(() => {
-    connect("ann", "pat")
-    first = ask("pat", "ann", "grade")
+  with_relay(demo_staff, () => {
+    begin_call("ann")
+    first = ask("ann", "ASK grade")
     expect send("ann", "DECLINE grade") == "OK\n" and receive("pat") == "DECLINED grade\n"
     expect send("ann", "APPROVE grade {first.code}") == "ERROR not-asked\n"
 
-    second = ask("pat", "ann", "grade")
+    second = ask("ann", "ASK grade")
     expect first.text == "PREVIEW 5 grade 3" and second.text == first.text
     expect send("ann", "APPROVE grade {first.code}") == "ERROR wrong-code\n"
-    expect approve("ann", "pat", "grade", second.code) == "FACT grade 3\n"
+    expect approve("ann", "grade", second.code) == "FACT grade 3\n"
   })
 }
 
 test "an APPROVE's other refusals come before wrong-code" with scenarios {
-  with_demo(() => {
-    expect call("ann") == "WAITING\n"
+  with_relay(demo_staff, () => {
+    expect sign_in("ann") == "WAITING\n"
     expect send("ann", "APPROVE height 123456") == "ERROR no-such-topic\n"
     expect send("ann", each("APPROVE office 123456", "APPROVE office")) == "ERROR no-call\n"
 
-    expect advise("pat") == "OK\nCONNECTED\n" and receive("ann") == "CONNECTED pat\n"
-    screen = ask("pat", "ann", "office")
+    expect send("pat", "NEXT") == "OK\nCONNECTED\n" and receive("ann") == "CONNECTED pat\n"
+    screen = ask("ann", "ASK office")
     code = each(screen.code, "wrong")
     expect send("ann", "APPROVE grade {code}") == "ERROR not-asked\n"
     expect send("ann", "APPROVE height {code}") == "ERROR no-such-topic\n"
@@ -456,12 +364,12 @@ test "an APPROVE's other refusals come before wrong-code" with scenarios {
 }
 
 test "a waiting caller's DECLINE is refused as her APPROVE is" with scenarios {
-  with_demo(() => {
-    expect call("ann") == "WAITING\n"
+  with_relay(demo_staff, () => {
+    expect sign_in("ann") == "WAITING\n"
     expect send("ann", "DECLINE office") == "ERROR no-call\n"
     expect send("ann", "DECLINE height") == "ERROR no-such-topic\n"
 
-    expect advise("pat") == "OK\nCONNECTED\n" and receive("ann") == "CONNECTED pat\n"
+    expect send("pat", "NEXT") == "OK\nCONNECTED\n" and receive("ann") == "CONNECTED pat\n"
     expect send("ann", "DECLINE office") == "ERROR not-asked\n"
   })
 }
@@ -508,13 +416,12 @@ type Rounds = List<Round> where it.size <= 8
 
 test "only the code that came with the open preview releases its fact" (rounds: Rounds)
     with scenarios {
-  with_demo(() => {
+  with_relay(demo_staff, () => {
     // Ann has a second call going on, with its own open question.
-    _ = send("ann-again", "CALL {token("ann")}")
-    _ = advise("quin")
-    other_calls_code = ask("quin", "ann-again", "office").code
+    begin_call("ann-again", "quin")
+    other_calls_code = ask("ann-again", "ASK office", "quin").code
 
-    connect("ann", "pat")
+    begin_call("ann")
     var codes = List<Text>(), open: Asked? = none
     for Round { topic, attempts, is_declined } in rounds {
       if send("pat", "ASK {topic.name}") == "OK\n" {
@@ -547,129 +454,103 @@ test "only the code that came with the open preview releases its fact" (rounds: 
 
 // ## Checks
 
-fn with_pat(scenario: fn()) { with_pat_and(demo_staff, scenario) }
-
-// Runs `scenario` on this staff list, on 2027-01-09, once Pat has signed in.
-fn with_pat_and(list: Str, scenario: fn()) {
-  with_staff(list, ids_in(list), () => {
-    set_time("2027-01-09T12:00:00Z")
-    expect send("pat", "ADVISE {token("pat")}") == welcome
-    scenario()
-  })
-}
-
-// Pat takes a new call from this employee, and hangs up after `scenario`.
-fn in_call(id: Str, scenario: fn()) {
-  expect send(id, "CALL {token(id)}").lines()[2..] == ["WAITING"]
-  expect send("pat", "NEXT") == "OK\nCONNECTED\n" and receive(id) == "CONNECTED pat\n"
-  scenario()
-  expect send("pat", "HANGUP") == "OK\nENDED\n" and receive(id) == "ENDED\n"
-  close(id)
-}
-
-// Pat sends a question, and this returns what the caller is shown.
-fn put(id: Str, question: Str) -> Screen {
-  expect send("pat", question) == "OK\n"
-  screen = read_screen(receive(id))
-  expect receive("pat") == ""
-  screen
-}
-
-// The caller is shown this crowd and fact, and approves. Pat is then told just the fact.
-fn expect_release(id: Str, question: Str, crowd: Int, fact: Str) {
-  screen = put(id, question)
-  expect screen.text == "PREVIEW {crowd} {fact}"
-  expect approve(id, "pat", fact.cut(' ').0, screen.code) == "FACT {fact}\n"
-}
-
 test "a check says only which side of its line the caller is on" with scenarios {
-  with_pat(() => {
-    in_call("ann", () => {
-      expect_release("ann", "CHECK service 5", 10, "service 5 or more years on 2027-01-09")
-      expect put("ann", "CHECK office North").text == `PREVIEW 7 office "North"`
-    })
+  with_relay(demo_staff, () => {
+    begin_call("ann")
+    expect_release("ann", "CHECK service 5", 10, "service 5 or more years on 2027-01-09")
+    expect ask("ann", "CHECK office North").text == `PREVIEW 7 office "North"`
+    end_call("ann")
 
-    in_call("ida", () => {
-      expect put("ida", "CHECK office North").text == `PREVIEW 6 office not "North"`
-      expect send("ida", "DECLINE office") == "OK\n" and receive("pat") == "DECLINED office\n"
-      expect put("ida", "CHECK service 5").text == "PREVIEW 4 service under 5 years on 2027-01-09"
-    })
+    begin_call("ida")
+    expect ask("ida", "CHECK office North").text == `PREVIEW 6 office not "North"`
+    expect send("ida", "DECLINE office") == "OK\n" and receive("pat") == "DECLINED office\n"
+    expect ask("ida", "CHECK service 5").text == "PREVIEW 4 service under 5 years on 2027-01-09"
+    end_call("ida")
   })
 }
 
 test "a line that would leave too few on one side moves for everyone" with scenarios {
-  with_pat(() => {
-    for (id, question, preview) in [
-      ("ann", "CHECK grade 9", "11 grade under 7"),
-      ("hal", "CHECK grade 9", "3 grade 7 or more"),
-      ("lee", "CHECK service 2", "4 service under 5 years on 2027-01-09"),
-      ("ann", "CHECK service 2", "10 service 5 or more years on 2027-01-09"),
-      ("ann", "CHECK office North/York", `8 office "North"`),
-      ("ida", "CHECK office North/York", `6 office not "North"`),
-    ] {
-      in_call(id, () => { expect put(id, question).text == "PREVIEW {preview}" })
-    }
-  })
+  with_relay(demo_staff, () => expect_previews([
+    ("ann", "CHECK grade 9", "11 grade under 7"),
+    ("hal", "CHECK grade 9", "3 grade 7 or more"),
+    ("lee", "CHECK service 2", "4 service under 5 years on 2027-01-09"),
+    ("ann", "CHECK service 2", "10 service 5 or more years on 2027-01-09"),
+    ("ann", "CHECK office North/York", `8 office "North"`),
+    ("ida", "CHECK office North/York", `6 office not "North"`),
+  ]))
 }
 
 test "a withheld answer is previewed and approved like any other" with scenarios {
-  with_pat(() => in_call("cal", () => {
+  with_relay(demo_staff, () => {
+    begin_call("cal")
     expect_release("cal", "CHECK office North/York", 8, `office "North"`)
     expect_release("cal", "CHECK office North/Leeds", 8, "office withheld")
-  }))
+    end_call("cal")
+  })
 }
 
 test "a line stays where it was asked if the whole crowd is on one side" with scenarios {
-  with_pat(() => in_call("ann", () => {
+  with_relay(demo_staff, () => {
+    begin_call("ann")
     expect_release("ann", "CHECK grade 20", 14, "grade under 20")
     expect_release("ann", "CHECK grade -5", 14, "grade -5 or more")
     expect_release("ann", "CHECK grade 4", 5, "grade under 4")
-    expect put("ann", "CHECK office North").text == "PREVIEW 5 office withheld"
-  }))
+    expect ask("ann", "CHECK office North").text == "PREVIEW 5 office withheld"
+    end_call("ann")
+  })
 }
 
 test "a topic can be checked before and after its ASK" with scenarios {
-  with_pat(() => in_call("bea", () => {
+  with_relay(demo_staff, () => {
+    begin_call("bea")
     expect_release("bea", "CHECK grade 4", 9, "grade 4 or more")
     expect_release("bea", "ASK office", 5, `office "North"`)
     expect_release("bea", "ASK grade", 5, "grade 4 to 9")
     expect_release("bea", "CHECK grade 6", 5, "grade withheld")
     expect_release("bea", "CHECK grade 4", 5, "grade 4 or more")
     expect send("pat", "ASK grade") == "ERROR already-answered\n"
-  }))
+    end_call("bea")
+  })
 }
 
 test "a withheld answer doesn't use up its topic" with scenarios {
-  with_pat(() => in_call("cal", () => {
+  with_relay(demo_staff, () => {
+    begin_call("cal")
     expect_release("cal", "CHECK office North", 8, `office "North"`)
     expect_release("cal", "CHECK office North/Leeds", 8, "office withheld")
     expect_release("cal", "ASK office", 8, `office "North"`)
-  }))
+    end_call("cal")
+  })
 }
 
 test "the call in README.md goes as it's shown" with scenarios {
-  with_pat(() => in_call("ann", () => {
+  with_relay(demo_staff, () => {
+    begin_call("ann")
     expect_release("ann", "CHECK grade 6", 9, "grade under 6")
     expect_release("ann", "ASK office", 5, `office "North"`)
-    expect put("ann", "ASK grade").text == "PREVIEW 5 grade 3 to 4"
-  }))
+    expect ask("ann", "ASK grade").text == "PREVIEW 5 grade 3 to 4"
+    end_call("ann")
+  })
 }
 
 test "an open check holds up other questions, and a declined one changes nothing" with scenarios {
-  with_pat(() => in_call("fay", () => {
-    expect put("fay", "CHECK grade 6").text == "PREVIEW 5 grade 6 or more"
+  with_relay(demo_staff, () => {
+    begin_call("fay")
+    expect ask("fay", "CHECK grade 6").text == "PREVIEW 5 grade 6 or more"
     expect send("pat", "ASK office") == "ERROR question-open\n"
     expect send("pat", "CHECK grade 4") == "ERROR question-open\n"
     expect send("pat", "CHECK grade four") == "ERROR bad-value\n"
     expect send("fay", "APPROVE grade") == "ERROR wrong-code\n"
     expect send("fay", "DECLINE grade") == "OK\n" and receive("pat") == "DECLINED grade\n"
-    expect put("fay", "ASK office").text == `PREVIEW 8 office "North"`
+    expect ask("fay", "ASK office").text == `PREVIEW 8 office "North"`
     expect send("pat", "CHECK grade 4") == "ERROR question-open\n"
-  }))
+    end_call("fay")
+  })
 }
 
 test "a check's value is judged by the whole staff list, and not by the crowd" with scenarios {
-  with_pat(() => in_call("ann", () => {
+  with_relay(demo_staff, () => {
+    begin_call("ann")
     expect send("pat", "CHECK grade") == "ERROR bad-command\n"
     expect send("pat", "CHECK height 4") == "ERROR no-such-topic\n"
     for rest in [
@@ -689,27 +570,27 @@ test "a check's value is judged by the whole staff list, and not by the crowd" w
     expect send("ann", "CHECK grade four") == "ERROR bad-value\n"
 
     expect_release("ann", "ASK office", 8, `office "North"`)
-    expect put("ann", "CHECK office South/Kew").text == `PREVIEW 8 office not "South/Kew"`
-  }))
+    expect ask("ann", "CHECK office South/Kew").text == `PREVIEW 8 office not "South/Kew"`
+    end_call("ann")
+  })
 }
 
 test "bad-value comes before no-call" with scenarios {
-  with_pat(() => {
+  with_relay(demo_staff, () => {
     expect send("pat", "CHECK grade four") == "ERROR bad-value\n"
     expect send("pat", "CHECK grade 4") == "ERROR no-call\n"
   })
 }
 
 test "checks that are made at once each narrow only their own call's crowd" with scenarios {
-  with_demo(() => {
+  with_relay(demo_staff, () => {
     calls = [("ann", "pat"), ("bea", "quin"), ("ida", "ros")]
-    for (id, adviser) in calls { connect(id, adviser) }
+    for (id, adviser) in calls { begin_call(id, adviser) }
     heard = simulate(only: [], () => tasks.map(calls, ((id, adviser)) => {
       [("office", "North"), ("grade", "4")]
         .map(((topic, value)) => {
-          expect send(adviser, "CHECK {topic} {value}") == "OK\n"
-          screen = read_screen(receive(id))
-          "{screen.text.words().list()[1]} {approve(id, adviser, topic, screen.code)}"
+          screen = ask(id, "CHECK {topic} {value}", adviser)
+          "{screen.text.words().list()[1]} {approve(id, topic, screen.code, adviser)}"
         })
         .join("")
     }))
@@ -724,12 +605,14 @@ test "checks that are made at once each narrow only their own call's crowd" with
 
 // Dev, one of the three, reaches four years on 2027-01-09.
 test "a check on years keeps the crowd of its own day once midnight has passed" with scenarios {
-  with_pat(() => in_call("ida", () => {
+  with_relay(demo_staff, () => {
+    begin_call("ida")
     set_time("2027-01-08T23:58:00Z")
     expect_release("ida", "CHECK service 4", 3, "service under 4 years on 2027-01-08")
     wait(2m)
     expect_release("ida", "CHECK service 4", 3, "service withheld")
-  }))
+    end_call("ida")
+  })
 }
 
 // ## Blank cells
@@ -748,36 +631,31 @@ fn staff_with_gaps(first_row: Str = olis_row) -> Text {
     """
 }
 
-// Each of these is the first question of a new call.
-fn expect_previews(cases: [(Str, Str, Str)]) {
-  for (id, question, preview) in cases {
-    in_call(id, () => { expect put(id, question).text == "PREVIEW {preview}" })
-  }
-}
-
 test "a blank cell is answered as unknown, which uses up an ASK's topic" with scenarios {
-  with_pat_and(staff_with_gaps(each(olis_row, `oli,North/York,"",2020-01-06`)), () => {
-    in_call("oli", () => {
-      expect_release("oli", "ASK grade", 3, "grade unknown")
-      expect send("pat", "ASK grade") == "ERROR already-answered\n"
-      expect put("oli", "CHECK grade 4").text == "PREVIEW 3 grade unknown"
-    })
+  with_relay(staff_with_gaps(each(olis_row, `oli,North/York,"",2020-01-06`)), () => {
+    begin_call("oli")
+    expect_release("oli", "ASK grade", 3, "grade unknown")
+    expect send("pat", "ASK grade") == "ERROR already-answered\n"
+    expect ask("oli", "CHECK grade 4").text == "PREVIEW 3 grade unknown"
+    end_call("oli")
 
     expect_previews([("ann", "ASK grade", "6 grade 3")])
   })
 }
 
 test "a check that's answered as unknown doesn't use up its topic" with scenarios {
-  with_pat_and(staff_with_gaps(), () => in_call("pia", () => {
-    expect put("pia", "CHECK grade 4").text == "PREVIEW 3 grade unknown"
+  with_relay(staff_with_gaps(), () => {
+    begin_call("pia")
+    expect ask("pia", "CHECK grade 4").text == "PREVIEW 3 grade unknown"
     expect send("pia", "DECLINE grade") == "OK\n" and receive("pat") == "DECLINED grade\n"
     expect_release("pia", "CHECK grade 4", 3, "grade unknown")
-    expect put("pia", "ASK grade").text == "PREVIEW 3 grade unknown"
-  }))
+    expect ask("pia", "ASK grade").text == "PREVIEW 3 grade unknown"
+    end_call("pia")
+  })
 }
 
 test "a blank is on neither side of a check's line, whether that stays or moves" with scenarios {
-  with_pat_and(staff_with_gaps(), () => expect_previews([
+  with_relay(staff_with_gaps(), () => expect_previews([
     ("ann", "CHECK grade 4", "6 grade under 4"),
     ("bea", "CHECK grade 4", "11 grade 4 or more"),
     ("ann", "CHECK grade 9", "14 grade under 7"),
@@ -792,23 +670,26 @@ test "a blank is on neither side of a check's line, whether that stays or moves"
 }
 
 test "approving unknown leaves only the blanks in the crowd" with scenarios {
-  with_pat_and(staff_with_gaps(), () => in_call("sam", () => {
+  with_relay(staff_with_gaps(), () => {
+    begin_call("sam")
     expect_release("sam", "CHECK office North", 3, "office unknown")
     expect_release("sam", "ASK service", 3, "service unknown")
-    expect put("sam", "ASK grade").text == "PREVIEW 3 grade 3 to 6"
-  }))
+    expect ask("sam", "ASK grade").text == "PREVIEW 3 grade 3 to 6"
+    end_call("sam")
+  })
 }
 
 test "unknown can't be checked for" with scenarios {
-  with_pat_and(staff_with_gaps(), () => in_call("tia", () => {
+  with_relay(staff_with_gaps(), () => {
+    begin_call("tia")
     expect send("pat", "CHECK {each("grade", "office", "service")} unknown") == "ERROR bad-value\n"
-  }))
+    end_call("tia")
+  })
 }
 
 test "a name that's really unknown is quoted, and a whole column may be blank" with scenarios {
   list = "id,team,band:number\nann,unknown,\nbea,unknown,\ncal,unknown,\ndev,,\neve,,\nfay,,\n"
-  with_staff(list, ids_in(list), () => {
-    _ = send("pat", "ADVISE {token("pat")}")
+  with_relay(list, () => {
     for at, id in ids_in(list) {
       team = if at < 3 { `3 team "unknown"` } else { "3 team unknown" }
       expect_previews([
@@ -822,7 +703,7 @@ test "a name that's really unknown is quoted, and a whole column may be blank" w
 }
 
 test "a blank id, a short row or a malformed cell still stops the relay" with scenarios {
-  with_pat_and(staff_with_gaps(), () => {
+  with_relay(staff_with_gaps(), () => {
     for (row, complaint) in [
       (",North/York,3,2020-01-06", `"" has no token`),
       ("oli,North/York,3", "line 16"),
@@ -841,40 +722,40 @@ test "a blank id, a short row or a malformed cell still stops the relay" with sc
 }
 
 test "a lone blank shares the last answer to an ASK, and changes no other" with scenarios {
-  with_pat_and("{demo_staff}{olis_row}\n", () => {
+  with_relay("{demo_staff}{olis_row}\n", () => {
     expect_previews([
       ("hal", "ASK grade", "4 grade 7 to 9 or unknown"),
       ("ann", "ASK grade", "5 grade 3"),
     ])
 
-    in_call("oli", () => {
-      expect_release("oli", "ASK grade", 4, "grade 7 to 9 or unknown")
-      expect send("pat", "ASK grade") == "ERROR already-answered\n"
-    })
+    begin_call("oli")
+    expect_release("oli", "ASK grade", 4, "grade 7 to 9 or unknown")
+    expect send("pat", "ASK grade") == "ERROR already-answered\n"
+    end_call("oli")
   })
 }
 
 test "a lone blank shares the smaller side of a check" with scenarios {
-  with_pat_and("{demo_staff}{olis_row}\n", () => {
+  with_relay("{demo_staff}{olis_row}\n", () => {
     expect_previews([
       ("oli", "CHECK grade 4", "6 grade under 4, or unknown"),
       ("bea", "CHECK grade 4", "9 grade 4 or more"),
     ])
 
-    in_call("ann", () => {
-      expect_release("ann", "CHECK grade 4", 6, "grade under 4, or unknown")
-      expect put("ann", "ASK grade").text == "PREVIEW 6 grade 3 or unknown"
-    })
+    begin_call("ann")
+    expect_release("ann", "CHECK grade 4", 6, "grade under 4, or unknown")
+    expect ask("ann", "ASK grade").text == "PREVIEW 6 grade 3 or unknown"
+    end_call("ann")
 
-    in_call("ida", () => {
-      expect_release("ida", "CHECK office North", 6, `office not "North"`)
-      expect_release("ida", "CHECK grade 20", 6, "grade under 20")
-    })
+    begin_call("ida")
+    expect_release("ida", "CHECK office North", 6, `office not "North"`)
+    expect_release("ida", "CHECK grade 20", 6, "grade under 20")
+    end_call("ida")
   })
 }
 
 test "she does so when the line moves, or has every value on one side" with scenarios {
-  with_pat_and("{demo_staff}{olis_row}\n", () => expect_previews([
+  with_relay("{demo_staff}{olis_row}\n", () => expect_previews([
     ("hal", "CHECK grade 9", "4 grade 7 or more, or unknown"),
     ("oli", "CHECK grade 9", "4 grade 7 or more, or unknown"),
     ("ann", "CHECK grade 9", "11 grade under 7"),
@@ -885,7 +766,7 @@ test "she does so when the line moves, or has every value on one side" with scen
 }
 
 test "she does so in a column of names or dates" with scenarios {
-  with_pat_and("{demo_staff}sam,,4,\n", () => expect_previews([
+  with_relay("{demo_staff}sam,,4,\n", () => expect_previews([
     ("sam", "CHECK office North", `7 office not "North", or unknown`),
     ("ida", "CHECK office North", `7 office not "North", or unknown`),
     ("ann", "CHECK office North", `8 office "North"`),
@@ -903,36 +784,33 @@ test "a tie puts her under the line, and she doesn't help to place it" with scen
 
   var list = "id,grade:number\n"
   for id, grade in grades.split(',').list() { list.add("{id},{grade}\n") }
-  with_staff(list, ids_in(list), () => {
-    _ = send("pat", "ADVISE {token("pat")}")
-    expect_previews([("0", "CHECK grade 4", preview)])
-  })
+  with_relay(list, () => { expect_previews([("0", "CHECK grade 4", preview)]) })
 }
 
 test "a check that has no safe line is withheld from the blanks too" with scenarios {
   list = "{staff_with_gaps()}\nvic,Peru,3,2020-01-06\n"
-  with_pat_and(list, () => {
+  with_relay(list, () => {
     expect_previews([(each("ann", "sam", "vic"), "CHECK office Peru", "21 office withheld")])
   })
 }
 
 test "blanks are counted in the crowd that remains, and not in the whole list" with scenarios {
-  with_pat_and(staff_with_gaps(), () => {
-    in_call("oli", () => {
-      expect_release("oli", "CHECK office North", 9, `office "North"`)
-      expect_release("oli", "ASK grade", 4, "grade 6 to 9 or unknown")
-    })
+  with_relay(staff_with_gaps(), () => {
+    begin_call("oli")
+    expect_release("oli", "CHECK office North", 9, `office "North"`)
+    expect_release("oli", "ASK grade", 4, "grade 6 to 9 or unknown")
+    end_call("oli")
 
-    in_call("oli", () => {
-      expect_release("oli", "ASK office", 3, `office "North/York"`)
-      expect_release("oli", "ASK grade", 3, "grade withheld")
-    })
+    begin_call("oli")
+    expect_release("oli", "ASK office", 3, `office "North/York"`)
+    expect_release("oli", "ASK grade", 3, "grade withheld")
+    end_call("oli")
   })
 }
 
 test "too few values among many blanks leave one answer for everyone" with scenarios {
   list = "id,office,grade:number,service:since\nann,York,,\nbea,Kew,,\ncal,,,\ndev,,,\neve,,,\n"
-  with_pat_and(list, () => {
+  with_relay(list, () => {
     id = each("ann", "cal")
     expect_previews([
       (id, "ASK office", "5 office withheld"),
@@ -941,8 +819,8 @@ test "too few values among many blanks leave one answer for everyone" with scena
   })
 }
 
-// Runs `scenario` on the demo's staff list, with two more columns that are blank for all but these.
-fn with_rare_facts(cells: [(Str, Str)], scenario: fn()) {
+// The demo's staff list, with two more columns that are blank for all but these employees.
+fn staff_with_rare_facts(cells: [(Str, Str)]) -> Text {
   var list = ""
   for row in demo_staff.lines() {
     id = row.cut(',').0
@@ -950,43 +828,43 @@ fn with_rare_facts(cells: [(Str, Str)], scenario: fn()) {
     list.add("{row},{if id == "id" { "warning,bonus:number" } else { added }}\n")
   }
 
-  with_staff(list, ids_in(list), () => {
-    _ = send("pat", "ADVISE {token("pat")}")
-    scenario()
-  })
+  list
 }
 
 test "an ASK is withheld from everyone if too few have a value, and uses up its topic"
     with scenarios {
-  with_rare_facts([("kim", "final written,25000")], () => {
+  with_relay(staff_with_rare_facts([("kim", "final written,25000")]), () => {
     expect_previews([("kim", "ASK bonus", "14 bonus withheld")])
-    in_call("ann", () => {
-      expect_release("ann", "ASK bonus", 14, "bonus withheld")
-      expect send("pat", "ASK bonus") == "ERROR already-answered\n"
-      expect_release("ann", "ASK office", 8, `office "North"`)
-      expect put("ann", "ASK warning").text == "PREVIEW 8 warning unknown"
-    })
+    begin_call("ann")
+    expect_release("ann", "ASK bonus", 14, "bonus withheld")
+    expect send("pat", "ASK bonus") == "ERROR already-answered\n"
+    expect_release("ann", "ASK office", 8, `office "North"`)
+    expect ask("ann", "ASK warning").text == "PREVIEW 8 warning unknown"
+    end_call("ann")
 
-    in_call("ida", () => {
-      expect_release("ida", "ASK office", 3, `office "South/Bath"`)
-      expect put("ida", "ASK warning").text == "PREVIEW 3 warning withheld"
-    })
+    begin_call("ida")
+    expect_release("ida", "ASK office", 3, `office "South/Bath"`)
+    expect ask("ida", "ASK warning").text == "PREVIEW 3 warning withheld"
+    end_call("ida")
   })
 }
 
 test "it's answered once the promised number have one" with scenarios {
-  with_rare_facts([("kim", "final written,25000"), ("ida", ",1000"), ("jon", ",2000")], () => {
-    expect_previews([
-      ("kim", "ASK bonus", "3 bonus 1000 to 25000"),
-      ("ann", "ASK bonus", "11 bonus unknown"),
-    ])
-  })
+  with_relay(
+    staff_with_rare_facts([("kim", "final written,25000"), ("ida", ",1000"), ("jon", ",2000")]),
+    () => {
+      expect_previews([
+        ("kim", "ASK bonus", "3 bonus 1000 to 25000"),
+        ("ann", "ASK bonus", "11 bonus unknown"),
+      ])
+    },
+  )
 }
 
 // ## Names that look blank, or look the same
 
 test "a name that looks blank, or looks like another, stops the relay" with scenarios {
-  with_demo(() => {
+  with_relay(demo_staff, () => {
     for (rows, line) in [
       ("sam,\u{a0},4,", 16),
       ("sam,\u{3000},4,", 16),
@@ -1009,7 +887,7 @@ test "a name that looks blank, or looks like another, stops the relay" with scen
 test "any other name is answered and checked exactly as it's written" with scenarios {
   office = "Swiss/Zu\u{308}rich\u{a0}West"
   rows = ["pia", "raj", "sam"].map(id => "{id},{office},3,\n").join("")
-  with_pat_and(demo_staff + rows, () => {
+  with_relay(demo_staff + rows, () => {
     expect send("pat", "CHECK office Swiss/Z\u{fc}rich West") == "ERROR bad-value\n"
     expect_previews([
       ("pia", "ASK office", "3 office \"{office}\""),
@@ -1019,7 +897,7 @@ test "any other name is answered and checked exactly as it's written" with scena
 }
 
 test "capitals make a different name" with scenarios {
-  with_pat_and("{demo_staff}oli,north/york,3,\n", () => {
+  with_relay("{demo_staff}oli,north/york,3,\n", () => {
     expect_previews([("oli", "CHECK office North", `7 office not "North"`)])
   })
 }
@@ -1028,11 +906,9 @@ test "capitals make a different name" with scenarios {
 
 // Holds a whole call, and returns every byte of it that reached the adviser.
 fn advisers_record(id: Str) -> Text {
-  expect call(id) == "WAITING\n"
+  expect sign_in(id) == "WAITING\n"
   var record = send("pat", "NEXT")
-  for topic in ["office", "grade"] {
-    record.add(approve(id, "pat", topic, ask("pat", id, topic).code))
-  }
+  for topic in ["office", "grade"] { record.add(approve(id, topic, ask(id, "ASK {topic}").code)) }
 
   _ = send(id, "SAY Thank you.\nHANGUP")
   close(id)
@@ -1040,8 +916,7 @@ fn advisers_record(id: Str) -> Text {
 }
 
 test "an adviser can't tell a second call from a colleague's, and none is logged" with scenarios {
-  with_relay(() => {
-    _ = send("pat", "ADVISE {token("pat")}")
+  with_relay(small_staff, () => {
     since = checkpoint()
     first = advisers_record("ann")
     expect first
@@ -1052,13 +927,13 @@ test "an adviser can't tell a second call from a colleague's, and none is logged
 }
 
 test "a caller's earlier and concurrent calls leave no trace in her next" with scenarios {
-  with_relay(() => {
-    connect("ann", "pat")
-    _ = approve("ann", "pat", "office", ask("pat", "ann", "office").code)
+  with_relay(small_staff, () => {
+    begin_call("ann")
+    _ = approve("ann", "office", ask("ann", "ASK office").code)
 
     expect send("ann-again", "CALL {token("ann")}") == "{welcome}WAITING\n"
-    expect advise("quin") == "OK\nCONNECTED\n"
-    expect ask("quin", "ann-again", "grade").text == "CONNECTED quin\nPREVIEW 4 grade 3"
+    expect send("quin", "NEXT") == "OK\nCONNECTED\n"
+    expect ask("ann-again", "ASK grade", "quin").text == "CONNECTED quin\nPREVIEW 4 grade 3"
   })
 }
 
@@ -1200,8 +1075,8 @@ test "she also does when some of their cells are blank" (seed: u64, moves: Moves
 }
 
 fn check_every_transcript(people: [Person], moves: [Move], ending: Ending) {
-  with_firm(people, () => {
-    _ = send("pat", "ADVISE {token("pat")}")
+  with_relay(plain_model.staff_file(people), () => {
+    set_time("2027-03-01T09:00:00Z")  // Many in an awkward firm have an anniversary about now.
     since = checkpoint()
     transcripts = List.filled_by(people.size, id => hold_call(people, "{id}", moves, ending))
     for id, hers in transcripts {
@@ -1234,7 +1109,7 @@ fn two_offices(long_size: Size = 9000) -> List<Person> {
 // Pat asks a question, sends long lines to a caller who reads nothing, waits, and hangs up. Returns
 // what she receives.
 fn flood_after_question(id: Str, question: Str, line_count: Int) -> Text {
-  _ = call(id)
+  _ = sign_in(id)
   var record = send("pat", "NEXT\n{question}")
   for _ in 0..line_count { record.add(send("pat", "SAY {"x".repeat(4000)}")) }
   wait(5m)
@@ -1247,8 +1122,7 @@ test "an adviser can't measure a preview by filling the caller's connection" wit
   line_count = each(15, 100)
   accepted = min(line_count, 63)
   replies = "OK\n".repeat(accepted) + "ERROR backlog\n".repeat(line_count - accepted)
-  with_firm(two_offices(), () => {
-    _ = send("pat", "ADVISE {token("pat")}")
+  with_relay(plain_model.staff_file(two_offices()), () => {
     for id in ["0", "3"] {
       expect flood_after_question(id, question, line_count)
         == "OK\nCONNECTED\nOK\n{replies}OK\nENDED\n"
@@ -1257,8 +1131,8 @@ test "an adviser can't measure a preview by filling the caller's connection" wit
 }
 
 test "a preview that's too long for the connection waits until the caller reads it" with scenarios {
-  with_firm(two_offices(200_000), () => {
-    connect("3", "pat")
+  with_relay(plain_model.staff_file(two_offices(200_000)), () => {
+    begin_call("3")
     expect send("pat", "ASK office") == "OK\n"
     wait(5m)
     expect send("pat", "SAY Well?") == "OK\n"
@@ -1269,9 +1143,9 @@ test "a preview that's too long for the connection waits until the caller reads 
 }
 
 test "with a question open, a backlog ends when the caller speaks or answers" with scenarios {
-  with_relay(() => {
-    connect("ann", "pat")
-    code = put("ann", each("ASK office", "CHECK office North")).code
+  with_relay(small_staff, () => {
+    begin_call("ann")
+    code = ask("ann", each("ASK office", "CHECK office North")).code
     for _ in 0..63 { expect send("pat", "SAY Well?") == "OK\n" }
     expect receive("ann") == "SAID Well?\n".repeat(63)
     expect send("pat", "SAY Well?") == "ERROR backlog\n"
@@ -1287,8 +1161,8 @@ test "with a question open, a backlog ends when the caller speaks or answers" wi
 }
 
 test "an adviser who stops reading is dropped, and her caller is told" with scenarios {
-  with_relay(() => {
-    connect("ann", "pat")
+  with_relay(small_staff, () => {
+    begin_call("ann")
     for _ in 0..20 { expect send("ann", "SAY {"x".repeat(4000)}") == "OK\n" }
     wait(2m)
     expect receive("ann") == "ENDED\n"
