@@ -102,7 +102,7 @@ test "facts are true, fit the crowd that was shown, and single nobody out" (
   }
 }
 
-test "the same holds in a firm that's large enough for three answers to narrow the crowd" {
+test "facts single nobody out in a firm that's large enough for three to narrow the crowd" {
   var rng = random.new(each(1, 2, 3))
   people = List.filled_by(
     90,
@@ -117,7 +117,7 @@ test "the same holds in a firm that's large enough for three answers to narrow t
   check_every_caller(people, each(2, 5), steps)
 }
 
-test "the same holds for awkward names, numbers and dates" (
+test "facts about awkward names, numbers and dates are true, and single nobody out" (
   seed: u64,
   answers: [(Subject, Bool); 4],
 ) {
@@ -133,9 +133,7 @@ test "the same holds for awkward names, numbers and dates" (
   check_every_caller(people, promised, steps)
 }
 
-test "the same holds when checks are mixed in, and their lines fall where a plain model says" (
-  seed: u64,
-) {
+test "checks mixed with ASKs single nobody out, and fall where a plain model says" (seed: u64) {
   var rng = random.new(seed)
   promised: Promise = 2 + rng.below(3)
   people = plain_model.awkward_firm(edit rng, promised + rng.below(24))
@@ -155,7 +153,7 @@ fn mixed_steps(edit rng: random.Rng, people: [Person]) -> List<Step> {
   })
 }
 
-test "the same holds when cells are blank" (seed: u64) {
+test "facts are true, and single nobody out, when cells are blank" (seed: u64) {
   var rng = random.new(seed)
   promised: Promise = 2 + rng.below(3)
   var people = plain_model.awkward_firm(edit rng, promised + rng.below(30))

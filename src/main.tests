@@ -121,7 +121,7 @@ test "speech that could wrap into a FACT or a PREVIEW isn't passed on" with scen
   })
 }
 
-test "speech that only resembles those words is passed on unchanged" with scenarios {
+test "speech that only resembles FACT or PREVIEW is passed on unchanged" with scenarios {
   with_relay(demo_staff, () => {
     begin_call("ann")
     for text in ["In fact, I saw a Preview", "I work in the FACTORY", "PREVIEWS"] {
@@ -754,7 +754,8 @@ test "a lone blank shares the smaller side of a check" with scenarios {
   })
 }
 
-test "she does so when the line moves, or has every value on one side" with scenarios {
+test "a lone blank shares a side when a check moves, or has every value on one side"
+    with scenarios {
   with_relay("{demo_staff}{olis_row}\n", () => expect_previews([
     ("hal", "CHECK grade 9", "4 grade 7 or more, or unknown"),
     ("oli", "CHECK grade 9", "4 grade 7 or more, or unknown"),
@@ -765,7 +766,7 @@ test "she does so when the line moves, or has every value on one side" with scen
   ]))
 }
 
-test "she does so in a column of names or dates" with scenarios {
+test "a lone blank shares the smaller side of a check on names or dates" with scenarios {
   with_relay("{demo_staff}sam,,4,\n", () => expect_previews([
     ("sam", "CHECK office North", `7 office not "North", or unknown`),
     ("ida", "CHECK office North", `7 office not "North", or unknown`),
@@ -775,7 +776,7 @@ test "she does so in a column of names or dates" with scenarios {
   ]))
 }
 
-test "a tie puts her under the line, and she doesn't help to place it" with scenarios {
+test "a few blanks go under a check on a tie, and don't help to place it" with scenarios {
   (grades, preview) = each(
     (",3,3,3,4,4,4", "4 grade under 4, or unknown"),
     (",3,3,4", "4 grade withheld"),
@@ -849,7 +850,7 @@ test "an ASK is withheld from everyone if too few have a value, and uses up its 
   })
 }
 
-test "it's answered once the promised number have one" with scenarios {
+test "an ASK on a rare fact is answered once the promised number have a value" with scenarios {
   with_relay(
     staff_with_rare_facts([("kim", "final written,25000"), ("ida", ",1000"), ("jon", ",2000")]),
     () => {
@@ -884,7 +885,7 @@ test "a name that looks blank, or looks like another, stops the relay" with scen
   })
 }
 
-test "any other name is answered and checked exactly as it's written" with scenarios {
+test "a name that looks like no other is answered and checked as it's written" with scenarios {
   office = "Swiss/Zu\u{308}rich\u{a0}West"
   rows = ["pia", "raj", "sam"].map(id => "{id},{office},3,\n").join("")
   with_relay(demo_staff + rows, () => {
@@ -1066,8 +1067,11 @@ test "an adviser gets the same bytes from everyone who fits the approved facts" 
   check_every_transcript(plain_model.awkward_firm(edit rng, 6 + rng.below(8)), moves, ending)
 }
 
-test "she also does when some of their cells are blank" (seed: u64, moves: Moves, ending: Ending)
-    with scenarios {
+test "an adviser gets the same bytes from all who fit the facts, when cells are blank" (
+  seed: u64,
+  moves: Moves,
+  ending: Ending,
+) with scenarios {
   var rng = random.new(seed)
   var people = plain_model.awkward_firm(edit rng, 6 + rng.below(8))
   plain_model.leave_gaps(edit rng, edit people)

@@ -171,12 +171,12 @@ fn check_against_model(steps: [Step]) {
   expect board.waiting_callers.is_empty() and board.waiting_advisers.is_empty()
 }
 
-test "everyone hears, and is refused, just what a plain model says" (steps: List<Step>) {
+test "the switchboard tells and refuses everyone just what a plain model does" (steps: List<Step>) {
   check_against_model(steps)
 }
 
 // Generated lists are mostly too short for a call to reach its second question.
-test "the same holds over a long day, when calls seldom end" (seed: u64) {
+test "the switchboard agrees with a plain model over a long day of long calls" (seed: u64) {
   var rng = random.new(seed)
   check_against_model(List.filled_by(300, _ => match rng.below(23) {
     0..=2 => Step.wait_for_call(rng.below(5))
