@@ -21,6 +21,9 @@ pub const small_staff = """
   hal,South/Bath,7,2001-06-15
   """
 
+// Both of those lists have these topics.
+pub const welcome = "WELCOME 3\nTOPICS office grade service\n"
+
 pub const advisers: List<Text> = ["pat", "quin", "ros"]
 
 pub fn ids_in(list: Str) -> List<Text> { list.lines()[1..].map(row => copy row.cut(',').0) }
