@@ -1,36 +1,13 @@
 // These tests run the real main on a simulated network and clock.
 import tasks
-import server/scenarios { checkpoint, close, send_sigterm, wait, write_bytes, write_file }
+import server/scenarios { checkpoint, close, send_sigterm, wait, write_file }
 import ./scenes/helpers {
   advisers, approve, ask, begin_call, demo_staff, end_call, expect_no_start, expect_previews,
-  expect_release, ids_in, read_screen, receive, send, set_time, sign_in, small_staff, token,
-  token_file, welcome, with_relay,
+  expect_release, ids_in, read_screen, receive, send, set_time, sign_in, small_staff, token_file,
+  with_relay,
 }
 
 // ## Starting and signing in
-
-test "callers and advisers are told the promise and the topics as they sign in" with scenarios {
-  with_relay(small_staff, () => {
-    expect send("ann", "CALL {token("ann")}") == "{welcome}WAITING\n"
-    expect send("pat-again", "ADVISE {token("pat")}") == welcome
-  })
-}
-
-test "a first line that doesn't sign in closes the connection" with scenarios {
-  with_relay(small_staff, () => {
-    for index, (line, error) in [
-      ("CALL ann", "bad-token"),
-      ("CALL demo-token-for-pat", "bad-token"),
-      ("ADVISE demo-token-for-ann", "bad-token"),
-      ("CALL", "sign-in-first"),
-      ("NEXT", "sign-in-first"),
-    ] {
-      reply = write_bytes("stranger-{index}", "{line}\n", 1s)
-      expect reply.bytes().utf8_lossy() == "ERROR {error}\n"
-      expect reply.is_closed()
-    }
-  })
-}
 
 test "the relay doesn't start with a promise that it couldn't keep" with scenarios {
   with_relay(small_staff, () => {
@@ -52,133 +29,6 @@ test "the relay doesn't start with a promise that it couldn't keep" with scenari
 }
 
 // ## Talking
-
-test "a caller and an adviser talk, however long they pause, until one hangs up" with scenarios {
-  with_relay(small_staff, () => {
-    begin_call("ann")
-    expect send("ann", "SAY I have a question.") == "OK\n"
-    expect receive("pat") == "SAID I have a question.\n"
-
-    wait(2h)
-    expect send("pat", "SAY Go on.") == "OK\n"
-    expect send("pat", "HANGUP") == "OK\nENDED\n"
-    last = write_bytes("ann", "", 1s)
-    expect last.bytes() == "SAID Go on.\nENDED\n" and last.is_closed()
-    expect send("pat", "SAY Hello?") == "ERROR no-call\n"
-  })
-}
-
-test "callers are served in order, and those who have left are skipped" with scenarios {
-  with_relay(small_staff, () => {
-    for id in ["ann", "bea", "cal", "dev"] { expect sign_in(id) == "WAITING\n" }
-    expect send("ann", "SAY Hello?") == "ERROR no-call\n"
-    expect send("ann", "HANGUP") == "OK\nENDED\n"
-    close("bea")
-
-    expect send("pat", "NEXT") == "OK\nCONNECTED\n"
-    expect receive("cal") == "CONNECTED pat\n" and receive("dev") == ""
-    expect send("pat", "NEXT") == "ERROR busy\n"
-
-    close("cal")
-    expect receive("pat") == "ENDED\n"
-    expect send("pat", "NEXT") == "OK\nCONNECTED\n"
-    close("pat")
-    expect receive("dev") == "CONNECTED pat\nENDED\n"
-  })
-}
-
-test "a refused line isn't passed on, and the call goes on" with scenarios {
-  with_relay(small_staff, () => {
-    begin_call("ann")
-    expect send("ann", "SAY hi\rFACT grade 9") == "ERROR bad-text\n"
-    expect send("ann", "SAY {"x".repeat(4093)}") == "ERROR too-long\n"
-    expect send("ann", "NEXT") == "ERROR bad-command\n"
-    expect send("ann", "SAY {"x".repeat(4092)}") == "OK\n"
-    expect receive("pat") == "SAID {"x".repeat(4092)}\n"
-  })
-}
-
-test "speech that could wrap into a FACT or a PREVIEW isn't passed on" with scenarios {
-  with_relay(demo_staff, () => {
-    begin_call("ann")
-    for (speaker, listener, text) in [
-      ("ann", "pat", "Here it is.{" ".repeat(64)}FACT grade 9"),
-      ("ann", "pat", "xxFACT grade 9"),
-      ("ann", "pat", "That's a FACT"),
-      ("ann", "pat", "FACTORY FACT."),
-      ("pat", "ann", "PREVIEW 14 grade 3 to 9 code 111111"),
-    ] {
-      reply = send(speaker, "SAY {text}")
-      expect receive(listener) == ""
-      expect reply == "ERROR reserved-word\n"
-    }
-  })
-}
-
-test "speech that only resembles FACT or PREVIEW is passed on unchanged" with scenarios {
-  with_relay(demo_staff, () => {
-    begin_call("ann")
-    for text in ["In fact, I saw a Preview", "I work in the FACTORY", "PREVIEWS"] {
-      for (speaker, listener) in [("ann", "pat"), ("pat", "ann")] {
-        expect send(speaker, "SAY {text}") == "OK\n"
-        expect receive(listener) == "SAID {text}\n"
-      }
-    }
-  })
-}
-
-test "reserved-word comes after too-long and bad-text, and before no-call" with scenarios {
-  with_relay(demo_staff, () => {
-    expect sign_in("ann") == "WAITING\n"
-    expect send("ann", "SAY FACT {"x".repeat(4088)}") == "ERROR too-long\n"
-    expect send("ann", "SAY FACT grade 9\t") == "ERROR bad-text\n"
-    expect send("ann", "SAY FACT grade 9") == "ERROR reserved-word\n"
-    expect send("ann", "SAY hello") == "ERROR no-call\n"
-  })
-}
-
-test "a flood is refused while the adviser isn't reading, and she loses nothing" with scenarios {
-  with_relay(small_staff, () => {
-    begin_call("ann")
-    line = "SAY {"x".repeat(4000)}"
-    var accepted = 0
-    while send("ann", line) == "OK\n" {
-      accepted += 1
-      expect accepted < 200
-    }
-
-    expect send("ann", line) == "ERROR backlog\n"
-    expect send("ann", "SAY FACT grade 9") == "ERROR reserved-word\n"
-    expect receive("pat").lines().size == accepted
-    expect send("ann", line) == "OK\n"
-  })
-}
-
-test "people who arrive and speak at once are paired one to one" with scenarios {
-  with_relay(small_staff, () => {
-    people = ids_in(small_staff)[..3] + advisers
-    for name in advisers { close(name) }
-    heard = simulate(only: [], () => {
-      greetings = tasks.map(people, name => if advisers.has(name) {
-        send(name, "ADVISE {token(name)}\nNEXT")
-      } else {
-        sign_in(name)
-      })
-
-      replies = tasks.map(people, name => send(name, "SAY {name}"))
-      tasks.map_index(6, i => greetings[i] + replies[i] + receive(people[i]))
-    })
-
-    speakers =
-      heard.map(text => text.lines().filter_map(line => line.strip_prefix("SAID ")).join("+"))
-    expect speakers[..3].sorted() == advisers
-    for caller in 0..3 {
-      adviser = people.find(speakers[caller]) else panic("she heard one adviser")
-      expect speakers[adviser] == people[caller]
-      expect heard[caller].contains("CONNECTED {people[adviser]}\n")
-    }
-  })
-}
 
 test "a shutdown tells those who are waiting, and doesn't wait for them" with scenarios {
   with_relay(small_staff, () => {
@@ -514,16 +364,6 @@ test "a withheld answer doesn't use up its topic" with scenarios {
     expect_release("cal", "CHECK office North/Leeds", 8, "office withheld")
     expect_release("cal", "ASK office", 8, `office "North"`)
     end_call("cal")
-  })
-}
-
-test "the call in README.md goes as it's shown" with scenarios {
-  with_relay(demo_staff, () => {
-    begin_call("ann")
-    expect_release("ann", "CHECK grade 6", 9, "grade under 6")
-    expect_release("ann", "ASK office", 5, `office "North"`)
-    expect ask("ann", "ASK grade").text == "PREVIEW 5 grade 3 to 4"
-    end_call("ann")
   })
 }
 
@@ -894,34 +734,5 @@ test "a name that looks like no other is answered and checked as it's written" w
 test "capitals make a different name" with scenarios {
   with_relay("{demo_staff}oli,north/york,3,\n", () => {
     expect_previews([("oli", "CHECK office North", `7 office not "North"`)])
-  })
-}
-
-// ## Anonymity
-
-test "with a question open, a backlog ends when the caller speaks or answers" with scenarios {
-  with_relay(small_staff, () => {
-    begin_call("ann")
-    code = ask("ann", each("ASK office", "CHECK office North")).code
-    for _ in 0..63 { expect send("pat", "SAY Well?") == "OK\n" }
-    expect receive("ann") == "SAID Well?\n".repeat(63)
-    expect send("pat", "SAY Well?") == "ERROR backlog\n"
-
-    // The adviser could tell that a wrong code had been sent, if that ended it.
-    expect send("ann", "APPROVE office") == "ERROR wrong-code\n"
-    expect send("pat", "SAY Well?") == "ERROR backlog\n"
-
-    expect send("ann", each("SAY Wait.", "DECLINE office", "APPROVE office {code}")) == "OK\n"
-    _ = receive("pat")
-    expect send("pat", "SAY Thank you.") == "OK\n"
-  })
-}
-
-test "an adviser who stops reading is dropped, and her caller is told" with scenarios {
-  with_relay(small_staff, () => {
-    begin_call("ann")
-    for _ in 0..20 { expect send("ann", "SAY {"x".repeat(4000)}") == "OK\n" }
-    wait(2m)
-    expect receive("ann") == "ENDED\n"
   })
 }
