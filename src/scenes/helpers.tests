@@ -24,6 +24,20 @@ pub const small_staff = """
 // Both of those lists have these topics.
 pub const welcome = "WELCOME 3\nTOPICS office grade service\n"
 
+pub const olis_row = "oli,North/York,,2020-01-06"
+
+// The demo's staff list, with three more who have no grade, and three who have only a grade.
+pub fn staff_with_gaps(first_row: Str = olis_row) -> Text {
+  demo_staff + """
+    {first_row}
+    pia,South/Kew,,2024-06-03
+    raj,South/Bath,,2019-09-02
+    sam,,4,
+    tia,,6,
+    uma,,3,
+    """
+}
+
 pub const advisers: List<Text> = ["pat", "quin", "ros"]
 
 pub fn ids_in(list: Str) -> List<Text> { list.lines()[1..].map(row => copy row.cut(',').0) }
