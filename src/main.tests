@@ -1,8 +1,7 @@
 // Starting and stopping the relay. The other tests of the whole relay are in scenes/, by subject.
 import server/scenarios { checkpoint, send_sigterm, write_file }
 import ./scenes/helpers {
-  advisers, begin_call, expect_no_start, ids_in, receive, sign_in, small_staff, token_file,
-  with_relay,
+  begin_call, expect_no_start, ids_in, receive, sign_in, small_staff, token_file, with_relay,
 }
 
 test "the relay doesn't start with a promise that it couldn't keep" with scenarios {

@@ -101,6 +101,14 @@ test "a lone blank shares the last answer to an ASK, and changes no other" with 
   })
 }
 
+test "a lone blank in a column of names shares the name that sorts last" with scenarios {
+  with_relay("{demo_staff}sam,,4,\n", () => expect_previews([
+    ("sam", "ASK office", `4 office "South/Kew" or unknown`),
+    ("lee", "ASK office", `4 office "South/Kew" or unknown`),
+    ("ida", "ASK office", `3 office "South/Bath"`),
+  ]))
+}
+
 test "a lone blank shares the smaller side of a check" with scenarios {
   with_relay("{demo_staff}{olis_row}\n", () => {
     expect_previews([
@@ -142,6 +150,13 @@ test "a lone blank shares the smaller side of a check on names or dates" with sc
   ]))
 }
 
+test "a lone blank shares the smaller side of a check that moves up to a group" with scenarios {
+  with_relay("{demo_staff}sam,,4,\n", () => expect_previews([
+    ("sam", "CHECK office North/York", `7 office not "North", or unknown`),
+    ("ann", "CHECK office North/York", `8 office "North"`),
+  ]))
+}
+
 test "a few blanks go under a check on a tie, and don't help to place it" with scenarios {
   (grades, preview) = each(
     (",3,3,3,4,4,4", "4 grade under 4, or unknown"),
@@ -151,7 +166,7 @@ test "a few blanks go under a check on a tie, and don't help to place it" with s
 
   var list = "id,grade:number\n"
   for id, grade in grades.split(',').list() { list.add("{id},{grade}\n") }
-  with_relay(list, () => { expect_previews([("0", "CHECK grade 4", preview)]) })
+  with_relay(list, () => expect_previews([("0", "CHECK grade 4", preview)]))
 }
 
 test "blanks are counted in the crowd that remains, and not in the whole list" with scenarios {
@@ -212,13 +227,9 @@ test "an ASK is withheld from everyone if too few have a value, and uses up its 
 }
 
 test "an ASK on a rare fact is answered once the promised number have a value" with scenarios {
-  with_relay(
-    staff_with_rare_facts([("kim", "final written,25000"), ("ida", ",1000"), ("jon", ",2000")]),
-    () => {
-      expect_previews([
-        ("kim", "ASK bonus", "3 bonus 1000 to 25000"),
-        ("ann", "ASK bonus", "11 bonus unknown"),
-      ])
-    },
-  )
+  list = staff_with_rare_facts([("kim", "final written,25000"), ("ida", ",1000"), ("jon", ",2000")])
+  with_relay(list, () => expect_previews([
+    ("kim", "ASK bonus", "3 bonus 1000 to 25000"),
+    ("ann", "ASK bonus", "11 bonus unknown"),
+  ]))
 }

@@ -1,9 +1,9 @@
 // Signing in, waiting for a call, and ending one.
 import tasks
-import server/scenarios { close, wait, write_bytes }
+import server/scenarios { close, send_sigterm, start, wait, write_bytes, write_file }
 import ./helpers {
   advisers, ask, begin_call, demo_staff, end_call, expect_release, ids_in, receive, send, sign_in,
-  small_staff, token, welcome, with_relay,
+  small_staff, token, token_file, welcome, with_relay,
 }
 
 // ## Signing in
@@ -15,19 +15,39 @@ test "callers and advisers are told the promise and the topics as they sign in" 
   })
 }
 
+fn expect_turned_away(line: Str, error: Str) {
+  reply = write_bytes("stranger", "{line}\n", 1s)
+  expect reply.bytes().utf8_lossy() == "ERROR {error}\n"
+  expect reply.is_closed()
+  close("stranger")
+}
+
 test "a first line that doesn't sign in closes the connection" with scenarios {
   with_relay(small_staff, () => {
-    for index, (line, error) in [
-      ("CALL ann", "bad-token"),
-      ("CALL demo-token-for-pat", "bad-token"),
-      ("ADVISE demo-token-for-ann", "bad-token"),
-      ("CALL", "sign-in-first"),
-      ("NEXT", "sign-in-first"),
-    ] {
-      reply = write_bytes("stranger-{index}", "{line}\n", 1s)
-      expect reply.bytes().utf8_lossy() == "ERROR {error}\n"
-      expect reply.is_closed()
-    }
+    expect_turned_away("CALL ann", "bad-token")
+    expect_turned_away("CALL demo-token-for-pat", "bad-token")
+    expect_turned_away("ADVISE demo-token-for-ann", "bad-token")
+    expect_turned_away("CALL", "sign-in-first")
+    expect_turned_away("NEXT", "sign-in-first")
+  })
+}
+
+test "a first line may have 4,096 bytes, and no more" with scenarios {
+  with_relay(demo_staff, () => {
+    expect_turned_away("CALL {"x".repeat(4091)}", "bad-token")
+    expect_turned_away("CALL {"x".repeat(4092)}", "too-long")
+  })
+}
+
+test "a token that's kept as a hash signs in, and the hash doesn't" with scenarios {
+  hash = "sha256:8f1fa47a6fe45eaa4cad30e2f75d511a783d9a656d138e3b66652a7693454a6c"
+  with_relay(demo_staff, () => {
+    send_sigterm()
+    write_file("callers", "ann 0 {hash}\n{token_file(ids_in(demo_staff)[1..])}")
+    start([])
+
+    expect send("ann", "CALL demo-token-for-ann") == "{welcome}WAITING\n"
+    expect_turned_away("CALL {hash}", "bad-token")
   })
 }
 
@@ -64,6 +84,17 @@ test "callers are served in order, and those who have left are skipped" with sce
     expect send("pat", "NEXT") == "OK\nCONNECTED\n"
     close("pat")
     expect receive("dev") == "CONNECTED pat\nENDED\n"
+  })
+}
+
+test "an adviser who hangs up while she's waiting isn't given the next caller" with scenarios {
+  with_relay(demo_staff, () => {
+    expect send("pat", "HANGUP") == "ERROR no-call\n"
+    expect send("pat", "NEXT") == "OK\nWAITING\n"
+    expect send("pat", "HANGUP") == "OK\nENDED\n"
+
+    expect sign_in("ann") == "WAITING\n" and receive("pat") == ""
+    expect send("pat", "NEXT") == "OK\nCONNECTED\n"
   })
 }
 

@@ -1,13 +1,13 @@
 // Which staff lists the relay accepts, and how it reads them.
-import server/scenarios { write_file }
+import server/scenarios { close, write_file }
 import ./helpers {
-  demo_staff, expect_no_start, expect_previews, ids_in, send, staff_with_gaps, token_file,
-  with_relay,
+  demo_staff, expect_no_start, expect_previews, ids_in, read_screen, receive, send, staff_with_gaps,
+  token, token_file, welcome, with_relay,
 }
 
 // ## Lists that are refused
 
-test "a blank id, a short row or a malformed cell still stops the relay" with scenarios {
+test "a blank id, a short row or a malformed cell stops the relay" with scenarios {
   with_relay(staff_with_gaps(), () => {
     for (row, complaint) in [
       (",North/York,3,2020-01-06", `"" has no token`),
@@ -64,5 +64,42 @@ test "a name that looks like no other is answered and checked as it's written" w
 test "capitals make a different name" with scenarios {
   with_relay("{demo_staff}oli,north/york,3,\n", () => {
     expect_previews([("oli", "CHECK office North", `7 office not "North"`)])
+  })
+}
+
+test "a slash always makes a group, even in N/A" with scenarios {
+  with_relay("{demo_staff}oli,N/A,3,\npia,N/A,3,\nraj,N/K,3,\n", () => {
+    expect_previews([("oli", "ASK office", `3 office "N"`)])
+  })
+}
+
+test "a staff list needn't end in a line break" with scenarios {
+  with_relay("id,hours:number\nann,35\nbea,35\ncal,3", () => {
+    expect_previews([("ann", "ASK hours", "3 hours 3 to 35")])
+  })
+}
+
+test "a staff list with only ids has no topics, and its callers can still talk" with scenarios {
+  with_relay("id\nann\nbea\ncal\n", () => {
+    expect send("ann", "CALL {token("ann")}") == "WELCOME 3\nTOPICS\nWAITING\n"
+    expect send("pat", "NEXT") == "OK\nCONNECTED\n" and receive("ann") == "CONNECTED pat\n"
+    expect send("pat", "ASK id") == "ERROR no-such-topic\n"
+    expect send("ann", "SAY Hello") == "OK\n" and receive("pat") == "SAID Hello\n"
+  })
+}
+
+test "a staff list may have a byte order mark, and any line may end in CR LF" with scenarios {
+  with_relay("\u{feff}{demo_staff.replace("\n", "\r\n")}", () => {
+    close("pat")
+    expect send("pat", "ADVISE {token("pat")}\r") == welcome
+    expect send("ann", "CALL {token("ann")}\r") == "{welcome}WAITING\n"
+    expect send("pat", "NEXT\r") == "OK\nCONNECTED\n" and receive("ann") == "CONNECTED pat\n"
+
+    expect send("pat", "ASK office\r") == "OK\n"
+    office = read_screen(receive("ann"))
+    expect office.text == `PREVIEW 8 office "North"`
+    expect send("ann", "APPROVE office {office.code}\r") == "OK\n"
+    expect receive("pat") == "FACT office \"North\"\n"
+    expect send("ann", "SAY Thanks\r") == "OK\n" and receive("pat") == "SAID Thanks\n"
   })
 }
