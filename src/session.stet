@@ -14,7 +14,7 @@ pub fn serve_caller(edit connection: Connection, take caller: Cover, list: Staff
   claim never uses Cover.new
   claim Handset.wait_for_call.calls.size <= 1
 
-  // Apart from her commands, it only opens, reads and closes her line.
+  // Apart from her commands, it only joins the switchboard, reads her events and leaves.
   claim never uses Switchboard except [
     obey_caller,
     Handset.for_caller,
@@ -28,7 +28,7 @@ pub fn serve_caller(edit connection: Connection, take caller: Cover, list: Staff
   connection.write_timeout = forever
 
   handset = Handset.for_caller()
-  handset.wait_for_call() catch _ { panic("a new line isn't busy") }
+  handset.wait_for_call() catch _ { panic("a new party isn't busy") }
   loop {
     for event in handset.take_events() {
       match event {

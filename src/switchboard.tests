@@ -162,12 +162,12 @@ fn check_against_model(steps: [Step]) {
         expect board.take_events(ids[client]) == replace(edit model.unread[client], [])
     }
 
-    for client, id in ids { expect board.lines.at(id).inbox == model.unread[client] }
+    for client, id in ids { expect board.parties.at(id).inbox == model.unread[client] }
   }
 
   // Nothing of a call is kept once its connections have gone.
   for id in ids { board.close(edit tx, id) }
-  expect board.lines.is_empty()
+  expect board.parties.is_empty()
   expect board.waiting_callers.is_empty() and board.waiting_advisers.is_empty()
 }
 
