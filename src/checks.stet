@@ -1,26 +1,26 @@
-// A check is a yes-or-no question, which draws a line through the crowd. Nothing here is told who
-// the caller is, so the line falls in the same place for everyone. She only picks a side.
+// A check is a yes-or-no question, which draws a boundary through the crowd. Nothing here is told
+// who the caller is, so the boundary falls in the same place for everyone. She only picks a side.
 part of topic
 
 // The answer is yes from a number upward, or for the values that a name or a group stands for.
-pub type Line = from(Int) | around(name: Text, span: Cut)
+pub type Boundary = from(Int) | around(name: Text, span: Cut)
 
 // The values for which the answer is yes.
-fn Line.inside(self) -> Cut {
+fn Boundary.inside(self) -> Cut {
   match self {
     :from(number) => from_upward(number)
     :around(_, span) => span
   }
 }
 
-pub fn Line.has(self, value: Int) -> Bool {
+pub fn Boundary.has(self, value: Int) -> Bool {
   claim result == is_yes(self, value)
 
   @inside().low <= value <= @inside().high
 }
 
 // Counts those of these sorted values that are on one side.
-pub fn Line.count_side(self, values: [Int], is_inside: Bool) -> Size {
+pub fn Boundary.count_side(self, values: [Int], is_inside: Bool) -> Size {
   proved require values.is_sorted()
   claim result == side_size(values, self, is_inside)
 
@@ -29,11 +29,11 @@ pub fn Line.count_side(self, values: [Int], is_inside: Bool) -> Size {
 }
 
 // Reads the value in a CHECK. Returns none unless it's one that this topic can be checked for.
-pub fn Topic.read_line(self, text: Str) -> Line? {
+pub fn Topic.parse_boundary(self, text: Str) -> Boundary? {
   claim match @kind {
     :number | :years => if text.to_int() is some(n) { result == :from(n) } else { result is none }
-    :names => if result is some(line) {
-      line is :around(name, _) and name == text and @is_drawn_around(line, text)
+    :names => if result is some(boundary) {
+      boundary is :around(name, _) and name == text and @is_drawn_around(boundary, text)
     } else {
       every path in @paths { path != text and not is_in_group(path, text) }
     }
@@ -51,14 +51,16 @@ pub fn Topic.read_line(self, text: Str) -> Line? {
   if width(name) > 0 { :around(text, name) } else { none }
 }
 
-// Returns where the line falls in a crowd with these sorted values, or none if the answer has to be
-// withheld.
-pub fn Topic.place_line(self, asked: Line, values: [Int], promised: Int) -> Line? {
+// Returns where the boundary falls in a crowd with these sorted values, or none if the answer has
+// to be withheld.
+pub fn Topic.place_boundary(self, asked: Boundary, values: [Int], promised: Int) -> Boundary? {
   proved require values.is_sorted() and 0 < promised <= values.size
 
   // Wherever it falls, nobody is left on a side with too few others.
-  claim if result is some(line) {
-    every value in values { side_size(values, line, is_yes(line, value)) >= promised }
+  claim if result is some(boundary) {
+    every value in values {
+      side_size(values, boundary, is_yes(boundary, value)) >= promised
+    }
   }
 
   // It stays if it can, and otherwise moves as the two functions below say.
@@ -81,22 +83,22 @@ pub fn Topic.place_line(self, asked: Line, values: [Int], promised: Int) -> Line
   }
 }
 
-fn leaves_enough(line: Line, values: [Int], promised: Int) -> Bool {
+fn leaves_enough(boundary: Boundary, values: [Int], promised: Int) -> Bool {
   proved require values.is_sorted()
 
-  line.count_side(values, true) >= promised and line.count_side(values, false) >= promised
+  boundary.count_side(values, true) >= promised and boundary.count_side(values, false) >= promised
 }
 
-fn nearest_number(asked: Int, values: [Int], promised: Int) -> Line? {
+fn nearest_number(asked: Int, values: [Int], promised: Int) -> Boundary? {
   proved require values.is_sorted() and 0 < promised <= values.size
-  claim if result is some(line) { splits(values, line, promised) }
+  claim if result is some(boundary) { splits(values, boundary, promised) }
   claim every other: Int {
     if splits(values, :from(other), promised) {
       result is some(:from(number)) and distance(number, asked) <= distance(other, asked)
     }
   }
 
-  // The line has to be above the lowest `promised` values, and not above the highest.
+  // The boundary has to be above the lowest `promised` values, and not above the highest.
   last_below = values[promised - 1]
   first_above = values[values.size - promised]
   prove every number: Int {
@@ -109,11 +111,11 @@ fn nearest_number(asked: Int, values: [Int], promised: Int) -> Line? {
   :from(asked.clamp(last_below + 1, first_above))
 }
 
-fn Topic.nearest_group(self, name: Str, values: [Int], promised: Int) -> Line? {
+fn Topic.nearest_group(self, name: Str, values: [Int], promised: Int) -> Boundary? {
   proved require values.is_sorted()
-  claim if result is some(line) {
-    splits(values, line, promised)
-      and line is :around(group, span)
+  claim if result is some(boundary) {
+    splits(values, boundary, promised)
+      and boundary is :around(group, span)
       and is_in_group(name, group)
       and span == @span_of(group)
   }
@@ -125,16 +127,16 @@ fn Topic.nearest_group(self, name: Str, values: [Int], promised: Int) -> Line? {
   }
 
   for group in reverse groups_above(name) {
-    line = Line.around(group, @span_of(group))
-    if leaves_enough(line, values, promised) { return line }
+    boundary = Boundary.around(group, @span_of(group))
+    if leaves_enough(boundary, values, promised) { return boundary }
   }
 
   none
 }
 
-// Says which side of the line someone is on.
-pub fn Topic.describe_side(self, line: Line, is_inside: Bool, day: time.Date) -> Text {
-  match line {
+// Says which side of the boundary someone is on.
+pub fn Topic.describe_side(self, boundary: Boundary, is_inside: Bool, day: time.Date) -> Text {
+  match boundary {
     :from(number) => {
       side = if is_inside { "{number} or more" } else { "under {number}" }
       if @kind is :years { "{side} years on {day}" } else { side }
@@ -145,28 +147,28 @@ pub fn Topic.describe_side(self, line: Line, is_inside: Bool, day: time.Date) ->
 
 // ## The terms of the claims
 
-pub spec fn is_yes(line: Line, value: Int) -> Bool {
-  match line {
+pub spec fn is_yes(boundary: Boundary, value: Int) -> Bool {
+  match boundary {
     :from(number) => value >= number
     :around(_, span) => span.low <= value <= span.high
   }
 }
 
-pub spec fn side_size(values: [Int], line: Line, is_inside: Bool) -> Int {
-  values.count(value => is_yes(line, value) == is_inside)
+pub spec fn side_size(values: [Int], boundary: Boundary, is_inside: Bool) -> Int {
+  values.count(value => is_yes(boundary, value) == is_inside)
 }
 
-spec fn splits(values: [Int], line: Line, promised: Int) -> Bool {
-  side_size(values, line, true) >= promised and side_size(values, line, false) >= promised
+spec fn splits(values: [Int], boundary: Boundary, promised: Int) -> Bool {
+  side_size(values, boundary, true) >= promised and side_size(values, boundary, false) >= promised
 }
 
 spec fn distance(a: Int, b: Int) -> Int { max(a - b, b - a) }
 
 // The answer is yes for the names in this group, or if there are none, for this name alone.
-spec fn Topic.is_drawn_around(self, line: Line, name: [u8]) -> Bool {
+spec fn Topic.is_drawn_around(self, boundary: Boundary, name: [u8]) -> Bool {
   is_group = any path in @paths { is_in_group(path, name) }
   every value, path in @paths {
-    is_yes(line, value) == if is_group { is_in_group(path, name) } else { path == name }
+    is_yes(boundary, value) == if is_group { is_in_group(path, name) } else { path == name }
   }
 }
 

@@ -8,14 +8,14 @@ import time
 import ./protocol { Question, Refusal }
 import ./setup { Promise }
 import ./staff { Employee, Staff, TopicId }
-import ./topic { Line, Topic }
+import ./topic { Boundary, Topic }
 import ./widening
 
 pub type Answer =
   // For an ASK. With `or_unknown`, it also fits those whose cell is blank.
   | one_of(List<Int>, or_unknown: Bool)
   // For a CHECK. A blank is on neither side, so she too fits only with `or_unknown`.
-  | side(Line, is_inside: Bool, or_unknown: Bool)
+  | side(Boundary, is_inside: Bool, or_unknown: Bool)
   // For either. `withheld` fits everyone, and `unknown` just those whose cell is blank.
   | withheld
   | unknown
@@ -32,8 +32,8 @@ fn Fact.fits(self, employee: Employee) -> Bool {
   own = employee.value(@about, @day)
   match @answer {
     :one_of(values, or_unknown) => if own is some(value) { values.has(value) } else { or_unknown }
-    :side(line, is_inside, or_unknown) => if own is some(value) {
-      line.has(value) == is_inside
+    :side(boundary, is_inside, or_unknown) => if own is some(value) {
+      boundary.has(value) == is_inside
     } else {
       or_unknown
     }
@@ -54,8 +54,9 @@ pub fn Fact.words(self, list: Staff) -> Text {
   answer = match @answer {
     :one_of(values, false) => column.describe(values, @day)
     :one_of(values, true) => "{column.describe(values, @day)} or unknown"
-    :side(line, is_inside, false) => column.describe_side(line, is_inside, @day)
-    :side(line, is_inside, true) => "{column.describe_side(line, is_inside, @day)}, or unknown"
+    :side(boundary, is_inside, false) => column.describe_side(boundary, is_inside, @day)
+    :side(boundary, is_inside, true) =>
+      "{column.describe_side(boundary, is_inside, @day)}, or unknown"
     :withheld => "withheld"
     :unknown => "unknown"
   }
@@ -248,7 +249,7 @@ fn every_preview(
 
   // Each answer follows the rules for its kind of question.
   claim every preview in result {
-    match question.line {
+    match question.boundary {
       _ if everyone.values.is_empty() => preview.fact.answer is :unknown
       _ if everyone.values.size < promised => preview.fact.answer is :withheld
       none => is_asks_answer(
@@ -260,7 +261,7 @@ fn every_preview(
       some(asked) => is_checks_answer(
         preview.fact.answer,
         everyone,
-        list.topics[question.about].place_line(asked, everyone.values, promised),
+        list.topics[question.about].place_boundary(asked, everyone.values, promised),
         promised,
       )
     }
@@ -269,7 +270,7 @@ fn every_preview(
   about = question.about
   crowd = crowd_on(list, released, about, day)
   proof crowd_is_values_and_blanks(list.employees, released, about, day)
-  shares = match question.line {
+  shares = match question.boundary {
     _ if crowd.values.is_empty() => [crowd.unknown()]
     _ if crowd.values.size < promised => [crowd.withheld()]
     none => crowd.widen(list.topics[about], promised)
@@ -347,41 +348,42 @@ fn Crowd.widen(self, column: Topic, promised: Promise) -> List<Share> {
 }
 
 // Divides the crowd for a CHECK.
-fn Crowd.split(self, column: Topic, asked: Line, promised: Promise) -> List<Share> {
+fn Crowd.split(self, column: Topic, asked: Boundary, promised: Promise) -> List<Share> {
   proved require @values.is_sorted() and @values.size >= promised
   claim is_division(result, self, promised)
   claim every share in result {
-    is_checks_answer(share.answer, self, column.place_line(asked, @values, promised), promised)
+    is_checks_answer(share.answer, self, column.place_boundary(asked, @values, promised), promised)
   }
 
   // What's withheld is withheld from the blanks too, or it would say that the caller has a value.
-  line = column.place_line(asked, @values, promised) else return [@withheld()]
-  inside = line.count_side(@values, true)
-  outside = line.count_side(@values, false)
+  boundary = column.place_boundary(asked, @values, promised) else return [@withheld()]
+  inside = boundary.count_side(@values, true)
+  outside = boundary.count_side(@values, false)
 
   // Blanks that can't have an answer of their own share the smaller side, or the only one.
   must_hide_blanks = @must_hide_blanks(promised)
   is_inside_shared = outside == 0 or 0 < inside < outside
   var shares = List<Share>()
   if inside > 0 {
-    shares.push(@side(line, true, must_hide_blanks and is_inside_shared))
+    shares.push(@side(boundary, true, must_hide_blanks and is_inside_shared))
   }
 
   if outside > 0 {
-    shares.push(@side(line, false, must_hide_blanks and not is_inside_shared))
+    shares.push(@side(boundary, false, must_hide_blanks and not is_inside_shared))
   }
 
   if @blanks > 0 and not must_hide_blanks { shares.push(@unknown()) }
   shares
 }
 
-fn Crowd.side(self, line: Line, is_inside: Bool, or_unknown: Bool) -> Share {
+fn Crowd.side(self, boundary: Boundary, is_inside: Bool, or_unknown: Bool) -> Share {
   proved require @values.is_sorted()
-  claim result.answer == :side(line, is_inside, or_unknown) and result.size == @count(result.answer)
-  claim result.size >= topic.side_size(@values, line, is_inside)
+  claim result.answer == :side(boundary, is_inside, or_unknown)
+    and result.size == @count(result.answer)
+  claim result.size >= topic.side_size(@values, boundary, is_inside)
 
-  size = line.count_side(@values, is_inside) + if or_unknown { @blanks } else { 0 }
-  Share { answer: :side(line, is_inside, or_unknown), size }
+  size = boundary.count_side(@values, is_inside) + if or_unknown { @blanks } else { 0 }
+  Share { answer: :side(boundary, is_inside, or_unknown), size }
 }
 
 // Everyone who fits what's been released: their values on one topic, in order, and how many of them
@@ -419,7 +421,7 @@ spec fn value_of(employee: Employee, about: TopicId, day: time.Date) -> Int? {
 spec fn allows(answer: Answer, value: Int) -> Bool {
   match answer {
     :one_of(values, _) => values.has(value)
-    :side(line, is_inside, _) => topic.is_yes(line, value) == is_inside
+    :side(boundary, is_inside, _) => topic.is_yes(boundary, value) == is_inside
     :withheld => true
     :unknown => false
   }
@@ -481,13 +483,13 @@ spec fn is_asks_answer(answer: Answer, crowd: Crowd, cuts: [widening.Cut], promi
 
 // Those who have a value get their side. Blanks get an answer of their own if they can. Otherwise
 // they share the only side, or the one with fewer people, which on a tie is the outside.
-spec fn is_checks_answer(answer: Answer, crowd: Crowd, placed: Line?, promised: Int) -> Bool {
+spec fn is_checks_answer(answer: Answer, crowd: Crowd, placed: Boundary?, promised: Int) -> Bool {
   match answer {
-    :side(line, is_inside, or_unknown) => {
-      here = topic.side_size(crowd.values, line, is_inside)
-      across = topic.side_size(crowd.values, line, not is_inside)
+    :side(boundary, is_inside, or_unknown) => {
+      here = topic.side_size(crowd.values, boundary, is_inside)
+      across = topic.side_size(crowd.values, boundary, not is_inside)
       is_shared = across == 0 or here < across or (here == across and not is_inside)
-      placed == line and here > 0 and or_unknown == (must_share(crowd, promised) and is_shared)
+      placed == boundary and here > 0 and or_unknown == (must_share(crowd, promised) and is_shared)
     }
     :unknown => placed is not none and not must_share(crowd, promised)
     :withheld => placed is none

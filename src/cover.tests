@@ -38,9 +38,10 @@ fn call(people: [Person], id: Int, promised: Promise, steps: [Step]) -> List<Tex
   var caller = Cover.new(list, "{id}", promised) else panic("she's listed"), told = List<Text>()
   for Step { subject, value, is_approved, day } in steps {
     about = Int(subject)
-    line = value.map(text => list.topics[about].read_line(text) else panic("that's a value"))
+    boundary =
+      value.map(text => list.topics[about].parse_boundary(text) else panic("that's a value"))
     Offer { worded, code } =
-      caller.offer(Question { about, line }, day) else panic("nothing cancels this")
+      caller.offer(Question { about, boundary }, day) else panic("nothing cancels this")
     Worded { preview, words, .. } = worded.value
     with_value = count_fitting(people.filter(each => not each.is_blank(subject.name)), told)
     if value is some(text) {

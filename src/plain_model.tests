@@ -120,8 +120,8 @@ pub fn answer_check(
   blanks = count_fitting(crowd, [unknown])
   if blanks == crowd.size { return unknown }
 
-  for tried, line in [copy value] + other_lines(crowd, topic, value, day) {
-    (yes, no) = sides(topic, line, day)
+  for tried, boundary in [copy value] + other_boundaries(crowd, topic, value, day) {
+    (yes, no) = sides(topic, boundary, day)
     (yeses, noes) = (count_fitting(crowd, [yes]), count_fitting(crowd, [no]))
     is_safe = [yeses, noes].all(count => count >= promised or (count == 0 and tried == 0))
     if not is_safe { continue }
@@ -140,33 +140,33 @@ pub fn answer_check(
   "{topic} withheld"
 }
 
-// Where a line might move to, nearest first.
-fn other_lines(crowd: [Person], topic: Str, value: Str, day: time.Date) -> List<Text> {
+// Where a boundary might move to, nearest first.
+fn other_boundaries(crowd: [Person], topic: Str, value: Str, day: time.Date) -> List<Text> {
   if topic == "office" {
     parts = value.split('/').list()
     return List.filled_by(parts.size - 1, dropped => parts[..parts.size - 1 - dropped].join("/"))
   }
 
-  // Nobody changes sides except as the line reaches her value, or passes it.
+  // Nobody changes sides except as the boundary reaches her value, or passes it.
   values = crowd.filter_map(person => if topic == "grade" {
     person.grade
   } else {
     count_anniversaries(try person.start, day)
   })
 
-  lines = values + values.filter_map(each => each.checked_add(1))
+  boundaries = values + values.filter_map(each => each.checked_add(1))
   asked = i128(number(value))
-  lines.sorted_by(line => max(i128(line) - asked, asked - i128(line))).map(line => "{line}")
+  boundaries.sorted_by(at => max(i128(at) - asked, asked - i128(at))).map(at => "{at}")
 }
 
-fn sides(topic: Str, line: Str, day: time.Date) -> (Text, Text) {
+fn sides(topic: Str, boundary: Str, day: time.Date) -> (Text, Text) {
   if topic == "office" {
-    quoted = `"` + line.replace(`\`, `\\`).replace(`"`, `\"`) + `"`
+    quoted = `"` + boundary.replace(`\`, `\\`).replace(`"`, `\"`) + `"`
     return ("office {quoted}", "office not {quoted}")
   }
 
   ending = if topic == "service" { " years on {day}" } else { "" }
-  ("{topic} {line} or more{ending}", "{topic} under {line}{ending}")
+  ("{topic} {boundary} or more{ending}", "{topic} under {boundary}{ending}")
 }
 
 // Returns one of the values that this firm can be checked for. Most are near somebody's own.

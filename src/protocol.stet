@@ -1,6 +1,6 @@
 // The commands that a client may send once it has signed in, and the reasons to refuse one.
 import ./staff { Staff, TopicId }
-import ./topic { Line }
+import ./topic { Boundary }
 
 pub const max_line_size = 4096
 
@@ -33,8 +33,8 @@ fn has_word(text: [u8], word: [u8]) -> Bool {
   false
 }
 
-// A CHECK has the line that it asks for, and an ASK has none.
-pub data Question { about: TopicId, line: Line? = none }
+// A CHECK has the boundary that it asks for, and an ASK has none.
+pub data Question { about: TopicId, boundary: Boundary? = none }
 
 pub type Command =
   | say(Speech)
@@ -86,8 +86,8 @@ fn parse_check(text: Str, list: Staff) -> Question {
   (name, some(value)) = text.cut(' ') else fail Refusal.bad_command
   if value.is_empty() { fail Refusal.bad_command }
   about = parse_topic(name, list)
-  line = list.topics[about].read_line(value) else fail Refusal.bad_value
-  Question { about, line }
+  boundary = list.topics[about].parse_boundary(value) else fail Refusal.bad_value
+  Question { about, boundary }
 }
 
 fn parse_topic(name: Str, list: Staff) -> TopicId {

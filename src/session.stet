@@ -75,7 +75,7 @@ fn send_preview(edit connection: Connection, edit caller: Cover, question: Quest
   offer = caller.offer(question, time.date(Clock.now())) else fail listener.EndReason.aborted
 
   // A check's answer has one name at most, and a hold would show whether it was withheld.
-  if question.line is not none or offer.worded.longest <= short_words_size {
+  if question.boundary is not none or offer.worded.longest <= short_words_size {
     return connection.send(preview_line(offer))
   }
 

@@ -23,7 +23,7 @@ test "an empty cell has no value, in any kind of column" {
   ann = staff.employee("ann") else panic("ann is listed")
 
   expect ann.value(each(0, 1, 2), time.date(Moment.epoch())) is none
-  expect staff.topics[0].read_line("") is none
+  expect staff.topics[0].parse_boundary("") is none
 }
 
 fn complaint(text: Str) -> Text {

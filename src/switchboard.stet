@@ -119,14 +119,17 @@ fn Board.ask(edit self, edit tx: Tx, adviser: PartyId, question: Question) {
   caller = @partner_of(adviser)
   edit party = @parties.at_to_edit(caller)
   if party.open_question is not none { fail Refusal.question_open }
-  if question.line is none and party.answered.has(question.about) { fail Refusal.already_answered }
+  if question.boundary is none and party.answered.has(question.about) {
+    fail Refusal.already_answered
+  }
+
   party.open_question = question
   @tell(edit tx, caller, :asked(question))
 }
 
 // An approved ASK uses up its topic, whatever the answer.
 fn Board.release(edit self, edit tx: Tx, caller: PartyId, approved: Approved) {
-  was_ask = @parties.at(caller).open_question is some(question) and question.line is none
+  was_ask = @parties.at(caller).open_question is some(question) and question.boundary is none
   @close_question(edit tx, caller, :released(approved))
   if was_ask {
     @parties.at_to_edit(caller).answered.push(approved.fact.about)

@@ -97,15 +97,15 @@ test "years say which day they're true on" {
 
 // ## Checks
 
-// Returns the yes side of a check's line, when each text is the cell of that many of the crowd.
+// Returns the yes side of a check's boundary, when each text is the cell of that many of the crowd.
 fn placed(heading: Str, value: Str, promised: Int, headcounts: [(Str, Int)]) -> Text {
   day = date("2027-01-08")
   column = Topic.of_column(heading, headcounts.map(((text, _)) => text)) else panic("bad heading")
   values = headcounts.flat_map(((text, count)) => List.filled(count, column.value_of(text, day)))
 
-  asked = column.read_line(value) else return "bad value"
-  line = column.place_line(asked, values.sorted(), promised) else return "withheld"
-  column.describe_side(line, true, day)
+  asked = column.parse_boundary(value) else return "bad value"
+  boundary = column.place_boundary(asked, values.sorted(), promised) else return "withheld"
+  column.describe_side(boundary, true, day)
 }
 
 fn placed_grade(value: Str, promised: Int) -> Text {
@@ -125,11 +125,11 @@ test placed_grade {
   "1.5", 3 => "bad value"
 }
 
-test "a line can't fall among people who have the same number" {
+test "a boundary can't fall among people who have the same number" {
   expect placed("grade:number", each("2", "3"), 2, [("1", 1), ("2", 9), ("3", 1)]) == "withheld"
 }
 
-test "a line can be asked for, or moved, at either end of the numbers" {
+test "a boundary can be asked for, or moved, at either end of the numbers" {
   (least, greatest) = ("{Int.min_value()}", "{Int.max_value()}")
   expect placed("pay:number", least, 2, [(least, 2), (greatest, 2)]) == "{least} or more"
   expect placed("pay:number", "0", 2, [(least, 1), (greatest, 3)]) == "withheld"
@@ -138,7 +138,7 @@ test "a line can be asked for, or moved, at either end of the numbers" {
   expect placed("pay:number", "{greatest}0", 2, [(least, 2)]) == "bad value"
 }
 
-test "a line in years says which day it's true on" {
+test "a boundary in years says which day it's true on" {
   expect placed("service:since", "3", 2, [("2024-01-09", 2), ("2024-01-08", 2)])
     == "3 or more years on 2027-01-08"
 }

@@ -30,7 +30,8 @@ test "a check that's answered as unknown doesn't use up its topic" with scenario
   })
 }
 
-test "a blank is on neither side of a check's line, whether that stays or moves" with scenarios {
+test "a blank is on neither side of a check's boundary, whether that stays or moves"
+    with scenarios {
   with_relay(staff_with_gaps(), () => expect_previews([
     ("ann", "CHECK grade 4", "6 grade under 4"),
     ("bea", "CHECK grade 4", "11 grade 4 or more"),
@@ -78,7 +79,7 @@ test "a name that's really unknown is quoted, and a whole column may be blank" w
   })
 }
 
-test "a check that has no safe line is withheld from the blanks too" with scenarios {
+test "a check that has no safe boundary is withheld from the blanks too" with scenarios {
   list = "{staff_with_gaps()}\nvic,Peru,3,2020-01-06\n"
   with_relay(list, () => {
     expect_previews([(each("ann", "sam", "vic"), "CHECK office Peru", "21 office withheld")])

@@ -8,7 +8,7 @@ import ./helpers {
 
 // ## Answers
 
-test "a check says only which side of its line the caller is on" with scenarios {
+test "a check says only which side of its boundary the caller is on" with scenarios {
   with_relay(demo_staff, () => {
     begin_call("ann")
     expect_release("ann", "CHECK service 5", 10, "service 5 or more years on 2027-01-09")
@@ -23,7 +23,7 @@ test "a check says only which side of its line the caller is on" with scenarios 
   })
 }
 
-test "a line that would leave too few on one side moves for everyone" with scenarios {
+test "a boundary that would leave too few on one side moves for everyone" with scenarios {
   with_relay(demo_staff, () => expect_previews([
     ("ann", "CHECK grade 9", "11 grade under 7"),
     ("hal", "CHECK grade 9", "3 grade 7 or more"),
@@ -34,7 +34,7 @@ test "a line that would leave too few on one side moves for everyone" with scena
   ]))
 }
 
-test "a line stays where it was asked if the whole crowd is on one side" with scenarios {
+test "a boundary stays where it was asked if the whole crowd is on one side" with scenarios {
   with_relay(demo_staff, () => {
     begin_call("ann")
     expect_release("ann", "CHECK grade 20", 14, "grade under 20")
