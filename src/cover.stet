@@ -249,16 +249,16 @@ fn every_preview(
 
   // Each answer follows the rules for its kind of question.
   claim every preview in result {
-    match question.boundary {
+    match question.kind {
       _ if everyone.values.is_empty() => preview.fact.answer is :unknown
       _ if everyone.values.size < promised => preview.fact.answer is :withheld
-      none => is_asks_answer(
+      :ask => is_asks_answer(
         preview.fact.answer,
         everyone,
         list.topics[question.about].cuts(everyone.values),
         promised,
       )
-      some(asked) => is_checks_answer(
+      :check(asked) => is_checks_answer(
         preview.fact.answer,
         everyone,
         list.topics[question.about].place_boundary(asked, everyone.values, promised),
@@ -270,11 +270,11 @@ fn every_preview(
   about = question.about
   crowd = crowd_on(list, released, about, day)
   proof crowd_is_values_and_blanks(list.employees, released, about, day)
-  shares = match question.boundary {
+  shares = match question.kind {
     _ if crowd.values.is_empty() => [crowd.unknown()]
     _ if crowd.values.size < promised => [crowd.withheld()]
-    none => crowd.widen(list.topics[about], promised)
-    some(asked) => crowd.split(list.topics[about], asked, promised)
+    :ask => crowd.widen(list.topics[about], promised)
+    :check(asked) => crowd.split(list.topics[about], asked, promised)
   }
 
   prove is_division(shares, crowd, promised)

@@ -38,10 +38,13 @@ fn call(people: [Person], id: Int, promised: Promise, steps: [Step]) -> List<Tex
   var caller = Cover.new(list, "{id}", promised) else panic("she's listed"), told = List<Text>()
   for Step { subject, value, is_approved, day } in steps {
     about = Int(subject)
-    boundary =
-      value.map(text => list.topics[about].parse_boundary(text) else panic("that's a value"))
+    kind: protocol.QuestionKind = match value {
+      none => :ask
+      some(text) => :check(list.topics[about].parse_boundary(text) else panic("that's a value"))
+    }
+
     Offer { worded, code } =
-      caller.offer(Question { about, boundary }, day) else panic("nothing cancels this")
+      caller.offer(Question { about, kind }, day) else panic("nothing cancels this")
     Worded { preview, words, .. } = worded.value
     with_value = count_fitting(people.filter(each => not each.is_blank(subject.name)), told)
     if value is some(text) {
@@ -219,13 +222,13 @@ test "only the preview that's on offer can be approved, and only once" {
   var caller = Cover.new(staff_of(four_people()), "0", 2) else panic("she's listed")
   expect caller.approve(0, none) fails Refusal.not_asked
 
-  declined_code = caller.offer(Question { about: 0 }, today())?.code
+  declined_code = caller.offer(Question { about: 0, kind: :ask }, today())?.code
   expect caller.approve(1, declined_code) fails Refusal.not_asked
   expect not caller.decline(1)
   expect caller.decline(0)
   expect caller.approve(0, declined_code) fails Refusal.not_asked
 
-  code = caller.offer(Question { about: 0 }, today())?.code
+  code = caller.offer(Question { about: 0, kind: :ask }, today())?.code
   expect caller.approve(0, code).fact.about == 0
   expect caller.approve(0, code) fails Refusal.not_asked
   expect not caller.decline(0)

@@ -33,14 +33,14 @@ fn has_word(text: [u8], word: [u8]) -> Bool {
   false
 }
 
-// A CHECK has the boundary that it asks for, and an ASK has none.
-pub data Question { about: TopicId, boundary: Boundary? = none }
+pub type QuestionKind = ask | check(Boundary)
+pub data Question { about: TopicId, kind: QuestionKind }
 
 pub type Command =
   | say(Speech)
   | hang_up
   | next
-  | ask(Question)
+  | question(Question)
   // The code is whatever follows the topic, exactly as it was sent.
   | approve(TopicId, code: Text?)
   | decline(TopicId)
@@ -71,8 +71,8 @@ pub fn parse(line: [u8], list: Staff) -> Command fails Refusal {
     ("SAY", some(message)) => :say(Speech.new(message))
     ("HANGUP", none) => :hang_up
     ("NEXT", none) => :next
-    ("ASK", some(name)) => :ask(Question { about: parse_topic(name, list) })
-    ("CHECK", some(rest)) => :ask(parse_check(rest, list))
+    ("ASK", some(name)) => :question(Question { about: parse_topic(name, list), kind: :ask })
+    ("CHECK", some(rest)) => :question(parse_check(rest, list))
     ("APPROVE", some(rest)) => {
       (name, code) = rest.cut(' ')
       :approve(parse_topic(name, list), code)
@@ -87,7 +87,7 @@ fn parse_check(text: Str, list: Staff) -> Question {
   if value.is_empty() { fail Refusal.bad_command }
   about = parse_topic(name, list)
   boundary = list.topics[about].parse_boundary(value) else fail Refusal.bad_value
-  Question { about, boundary }
+  Question { about, kind: :check(boundary) }
 }
 
 fn parse_topic(name: Str, list: Staff) -> TopicId {

@@ -21,8 +21,8 @@ expect read(
   each("", "SAY", "say hi", "NEXT please", "CALL again", "APPROVE")
 ) fails Refusal.bad_command
 
-expect read("ASK grade") == :ask(Question { about: 1 })
-expect read("CHECK grade -5") == :ask(Question { about: 1, boundary: :from(-5) })
+expect read("ASK grade") == :question(Question { about: 1, kind: :ask })
+expect read("CHECK grade -5") == :question(Question { about: 1, kind: :check(:from(-5)) })
 expect read("APPROVE office 048213") == :approve(0, "048213")
 expect read("APPROVE office grade") == :approve(0, "grade")
 expect read("APPROVE office") == :approve(0, none)

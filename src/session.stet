@@ -75,7 +75,7 @@ fn send_preview(edit connection: Connection, edit caller: Cover, question: Quest
   offer = caller.offer(question, time.date(Clock.now())) else fail listener.EndReason.aborted
 
   // A check's answer has one name at most, and a hold would show whether it was withheld.
-  if question.boundary is not none or offer.worded.longest <= short_words_size {
+  if question.kind is :check(_) or offer.worded.longest <= short_words_size {
     return connection.send(preview_line(offer))
   }
 
@@ -134,7 +134,7 @@ pub fn signal_for(command: Command, is_in_call: Bool, edit caller: Cover) -> Sig
     :approve(_, _) | :decline(_) if not is_in_call => fail Refusal.no_call
     :approve(about, code) => :release(caller.approve(about, code))
     :decline(about) => if caller.decline(about) { :decline(about) } else { fail Refusal.not_asked }
-    :next | :ask(_) => fail Refusal.bad_command
+    :next | :question(_) => fail Refusal.bad_command
   }
 }
 
@@ -171,7 +171,7 @@ fn obey_adviser(command: Command, handset: Handset) {
     :say(speech) => handset.say(speech)
     :hang_up => handset.hang_up()
     :next => handset.wait_for_call()
-    :ask(question) => handset.ask(question)
+    :question(question) => handset.ask(question)
     :approve(_, _) | :decline(_) => fail Refusal.bad_command
   }
 }

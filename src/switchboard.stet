@@ -119,9 +119,7 @@ fn Board.ask(edit self, edit tx: Tx, adviser: PartyId, question: Question) {
   caller = @partner_of(adviser)
   edit party = @parties.at_to_edit(caller)
   if party.open_question is not none { fail Refusal.question_open }
-  if question.boundary is none and party.answered.has(question.about) {
-    fail Refusal.already_answered
-  }
+  if question.kind is :ask and party.answered.has(question.about) { fail Refusal.already_answered }
 
   party.open_question = question
   @tell(edit tx, caller, :asked(question))
@@ -129,7 +127,7 @@ fn Board.ask(edit self, edit tx: Tx, adviser: PartyId, question: Question) {
 
 // An approved ASK uses up its topic, whatever the answer.
 fn Board.release(edit self, edit tx: Tx, caller: PartyId, approved: Approved) {
-  was_ask = @parties.at(caller).open_question is some(question) and question.boundary is none
+  was_ask = @parties.at(caller).open_question is some(question) and question.kind is :ask
   @close_question(edit tx, caller, :released(approved))
   if was_ask {
     @parties.at_to_edit(caller).answered.push(approved.fact.about)

@@ -26,7 +26,7 @@ fn role_of(client: Client) -> Role {
 fn speech_of(client: Client) -> Speech { Speech.new("{client}") }
 
 fn question_of(about: TopicId, is_check: Bool) -> Question {
-  Question { about, boundary: if is_check { :from(1) } else { none } }
+  Question { about, kind: if is_check { :check(:from(1)) } else { :ask } }
 }
 
 // No two callers have the same answer to an ASK, so one that reaches the wrong adviser is noticed.
@@ -97,7 +97,7 @@ fn Model.answer(edit self, caller: Client, question: Question, is_approved: Bool
   at = @find_call(caller)
   edit call = @calls[at]
   call.question = none
-  if is_approved and question.boundary is none { call.answered.push(question) }
+  if is_approved and question.kind is :ask { call.answered.push(question) }
   @unread[call.adviser].push(
     if is_approved { :released(fact_of(caller, question)) } else { :declined(question.about) }
   )
@@ -105,7 +105,7 @@ fn Model.answer(edit self, caller: Client, question: Question, is_approved: Bool
 
 // Her cover only lets a caller answer the open question, though her call may just have ended.
 fn Model.answerable(self, caller: Client) -> Question? {
-  call = @calls.first_where(each => each.has(caller)) else return Question { about: 0 }
+  call = @calls.first_where(each => each.has(caller)) else return Question { about: 0, kind: :ask }
   call.question
 }
 
