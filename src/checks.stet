@@ -45,7 +45,7 @@ pub fn Topic.parse_boundary(self, text: Str) -> Boundary? {
 
   if @kind is not :names { return :from(try text.to_int()) }
 
-  group = @span_of(text)
+  group = @span_of_group(text)
   if width(group) > 0 { return :around(text, group) }
   name = Cut { low: @position_of(text), high: @paths.partition_point(each => each <= text) - 1 }
   if width(name) > 0 { :around(text, name) } else { none }
@@ -117,17 +117,17 @@ fn Topic.nearest_group(self, name: Str, values: [Int], promised: Int) -> Boundar
     splits(values, boundary, promised)
       and boundary is :around(group, span)
       and is_in_group(name, group)
-      and span == @span_of(group)
+      and span == @span_of_group(group)
   }
 
   claim every other in groups_above(name) {
-    if splits(values, :around(other, @span_of(other)), promised) {
+    if splits(values, :around(other, @span_of_group(other)), promised) {
       result is some(:around(group, _)) and group.size >= other.size
     }
   }
 
   for group in reverse groups_above(name) {
-    boundary = Boundary.around(group, @span_of(group))
+    boundary = Boundary.around(group, @span_of_group(group))
     if leaves_enough(boundary, values, promised) { return boundary }
   }
 

@@ -102,7 +102,10 @@ pub fn Topic.read_cell(self, text: Str) -> Cell fails BadCell {
       if not is_path(text) { fail BadCell { problem: "isn't a name such as North/Leeds" } }
 
       // Otherwise the answer "North" could mean either this cell or the whole region.
-      if width(@span_of(text)) > 0 { fail BadCell { problem: "is also a group of other names" } }
+      if width(@span_of_group(text)) > 0 {
+        fail BadCell { problem: "is also a group of other names" }
+      }
+
       :fixed(@position_of(text))
     }
   }
@@ -154,7 +157,7 @@ fn Topic.position_of(self, path: Str) -> Int {
 
 // The values of all the names in a group such as "North". In sorted order, '0' comes next after
 // '/'.
-fn Topic.span_of(self, group: Str) -> Cut {
+fn Topic.span_of_group(self, group: Str) -> Cut {
   claim every value, path in @paths {
     (result.low <= value <= result.high) == is_in_group(path, group)
   }
@@ -224,7 +227,9 @@ fn Topic.branches(self, values: [Int]) -> List<Branch> {
   for value in values {
     groups = groups_above(@paths[value])
     for depth, group in groups {
-      if not is_within(previous, group) { branches.push(Branch { depth, span: @span_of(group) }) }
+      if not is_within(previous, group) {
+        branches.push(Branch { depth, span: @span_of_group(group) })
+      }
     }
 
     branches.push(Branch { depth: groups.size, span: Cut { low: value, high: value } })
@@ -284,7 +289,7 @@ fn Topic.fewest_names(self, values: [Int]) -> List<Text> {
       invariant 1 <= covered <= values.size - at
       invariant every next in at..at + covered { @is_named(values[next], name) }
 
-      span = @span_of(group)
+      span = @span_of_group(group)
       is_whole = span.low == values[at] and values.get(at + width(span) - 1) == span.high
       if not is_whole { break }
       if width(span) > covered {

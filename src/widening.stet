@@ -59,7 +59,7 @@ fn divide_each(parts: [Group], cuts: [Cut], promised: Int) -> List<Group> {
   }
 
   if parts.is_empty() { return [] }
-  span = span_of(parts)
+  span = extent_of(parts)
   nearby = cuts.filter(cut => crosses(cut, span))
   prove every part in parts {
     every own: Int {
@@ -74,7 +74,8 @@ fn divide_each(parts: [Group], cuts: [Cut], promised: Int) -> List<Group> {
   divide_each(parts[..half], nearby, promised) + divide_each(parts[half..], nearby, promised)
 }
 
-fn span_of(parts: [Group]) -> Cut {
+// Runs from the least value in any of these parts to the greatest.
+fn extent_of(parts: [Group]) -> Cut {
   proved require every part in parts { part.is_sorted() and part.size > 0 }
   claim every part in parts {
     every value in part { is_inside(value, result) }
