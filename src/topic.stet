@@ -1,12 +1,10 @@
 // A topic is a column of the staff list, which an adviser may ask about. Whatever it holds, an
 // employee's value is an Int, so that the rules about crowds needn't know one kind from another. If
 // her cell is blank, she has no value.
-part checks
+part checks, names
 
 import json
 import time
-import unicode
-import ./protocol
 import ./widening { Cut }
 
 // The column's heading picks its kind: `office`, `grade:number` or `service:since`.
@@ -111,42 +109,7 @@ pub fn Topic.read_cell(self, text: Str) -> Cell fails BadCell {
   }
 }
 
-fn is_path(text: Str) -> Bool {
-  appearance(text).split('/').all(part => not part.is_empty() and part == part.trim())
-    and protocol.is_plain(text)
-}
-
-// This is the same for texts that differ only in invisible characters, kinds of space, or how a
-// letter is encoded. An invisible character can stop accents from being put in order, so it goes
-// first.
-fn appearance(text: Str) -> Text {
-  if text.bytes.is_ascii() { return text }
-
-  var visible = ""
-  for char in text.chars {
-    if unicode.is_default_ignorable(char) { continue }
-    visible.push_char(if char.is_space() { ' ' } else { char })
-  }
-
-  unicode.nfd(visible)
-}
-
-// Returns the positions of two of this topic's cells whose names or groups look the same but
-// aren't. A check for one of them would give a false answer for the other.
-pub fn Topic.find_lookalikes(self, texts: [Str]) -> (Size, Size)? {
-  if @paths.all(path => path.bytes.is_ascii()) { return none }
-
-  var written = Set<Str>(), first_seen = Map<Text, Size>()
-  for at, text in texts {
-    for name in reverse groups_above(text) + [text] {
-      if not written.add(name) { break }  // The groups above it have been seen too.
-      first = first_seen.get_or_insert(appearance(name), at)
-      if first != at { return (first, at) }
-    }
-  }
-
-  none
-}
+// ## Groups of names
 
 // Returns where this path is among the sorted ones, or where it would go.
 fn Topic.position_of(self, path: Str) -> Int {
