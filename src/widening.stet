@@ -131,7 +131,7 @@ spec fn side(group: [Int], cut: Cut, inside: Bool) -> [Int] {
   group.filter(value => is_inside(value, cut) == inside)
 }
 
-pub spec fn can_split(group: [Int], cut: Cut, promised: Int) -> Bool {
+spec fn can_split(group: [Int], cut: Cut, promised: Int) -> Bool {
   side(group, cut, true).size >= promised and side(group, cut, false).size >= promised
 }
 
@@ -196,18 +196,10 @@ proof fn side_is_whole(values: [Int], group: [Int], cut: Cut, inside: Bool) {
   if values.size > 0 { side_is_whole(values[..values.size - 1], group, cut, inside) }
 }
 
-// Anyone else in the group would have been given the same one.
-pub proof fn group_is_shared(values: [Int], own: Int, other: Int, cuts: [Cut], promised: Int) {
-  require group_of(values, own, cuts, promised).has(other)
-  claim group_of(values, other, cuts, promised) == group_of(values, own, cuts, promised)
-
-  if cuts.size > 0 {
-    group_is_shared(values, own, other, cuts[..cuts.size - 1], promised)
-  }
-}
-
-// The group is no wider than it has to be: none of the cuts could safely split it.
-pub proof fn group_is_narrow(values: [Int], own: Int, cuts: [Cut], promised: Int) {
+// The group is no wider than it has to be: none of the cuts could safely split it. This is what
+// lets README.md say that an answer to an ASK is as narrow as the ways of dividing a crowd allow,
+// so keep it even if no other proof needs it.
+proof fn group_is_narrow(values: [Int], own: Int, cuts: [Cut], promised: Int) {
   require promised > 0
   claim every cut in cuts {
     not can_split(group_of(values, own, cuts, promised), cut, promised)
