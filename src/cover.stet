@@ -236,9 +236,7 @@ fn every_preview(
 
   // Nothing is unknown in a crowd that has no blanks.
   claim if listed_blanks(list.employees, released, question.about, day) == 0 {
-    every preview in result {
-      preview.fact.answer is not :unknown | :one_of(_, true) | :side(_, _, true)
-    }
+    every preview in result { not says_unknown(preview.fact.answer) }
   }
 
   // Blanks can't hide a colleague's value. None is shown unless the promised number have one.
@@ -273,15 +271,13 @@ fn every_preview(
   shares = match question.kind {
     _ if crowd.values.is_empty() => [crowd.unknown()]
     _ if crowd.values.size < promised => [crowd.withheld()]
-    :ask => crowd.widen(list.topics[about], promised)
-    :check(asked) => crowd.split(list.topics[about], asked, promised)
+    :ask => crowd.divide_for_ask(list.topics[about], promised)
+    :check(asked) => crowd.divide_for_check(list.topics[about], asked, promised)
   }
 
   prove is_division(shares, crowd, promised)
   prove if crowd.blanks == 0 {
-    every share in shares {
-      share.answer is not :unknown | :one_of(_, true) | :side(_, _, true)
-    }
+    every share in shares { not says_unknown(share.answer) }
   }
 
   previews = shares.map(share => Preview {
@@ -309,15 +305,15 @@ fn every_preview(
 // An answer, and how many of the crowd get it.
 data Share { answer: Answer, size: Size }
 
-// Divides the crowd for an ASK.
-fn Crowd.widen(self, column: Topic, promised: Promise) -> List<Share> {
+// Gives each group of values an answer, as narrow as the promise allows.
+fn Crowd.divide_for_ask(self, column: Topic, promised: Promise) -> List<Share> {
   proved require @values.is_sorted() and @values.size >= promised
   claim is_division(result, self, promised)
   claim every share in result {
     is_asks_answer(share.answer, self, column.cuts(@values), promised)
   }
 
-  must_hide_blanks = @must_hide_blanks(promised)
+  must_share_blanks = @must_share_blanks(promised)
   last = @values[@values.size - 1]
   cuts = column.cuts(@values)
   groups = widening.divide(@values, cuts, promised)
@@ -334,7 +330,7 @@ fn Crowd.widen(self, column: Topic, promised: Promise) -> List<Share> {
     var group = copy each
 
     // Blanks that can't have an answer of their own share the one that has the last value.
-    or_unknown = must_hide_blanks and group.has(last)
+    or_unknown = must_share_blanks and group.has(last)
     size = group.size + if or_unknown { @blanks } else { 0 }
     group.dedup()
     answer = Answer.one_of(group, or_unknown)
@@ -343,12 +339,12 @@ fn Crowd.widen(self, column: Topic, promised: Promise) -> List<Share> {
     shares.push(Share { answer, size })
   }
 
-  if @blanks > 0 and not must_hide_blanks { shares.push(@unknown()) }
+  if @blanks > 0 and not must_share_blanks { shares.push(@unknown()) }
   shares
 }
 
-// Divides the crowd for a CHECK.
-fn Crowd.split(self, column: Topic, asked: Boundary, promised: Promise) -> List<Share> {
+// Gives each side of the boundary an answer, once the boundary has been placed.
+fn Crowd.divide_for_check(self, column: Topic, asked: Boundary, promised: Promise) -> List<Share> {
   proved require @values.is_sorted() and @values.size >= promised
   claim is_division(result, self, promised)
   claim every share in result {
@@ -361,18 +357,18 @@ fn Crowd.split(self, column: Topic, asked: Boundary, promised: Promise) -> List<
   outside = boundary.count_side(@values, false)
 
   // Blanks that can't have an answer of their own share the smaller side, or the only one.
-  must_hide_blanks = @must_hide_blanks(promised)
+  must_share_blanks = @must_share_blanks(promised)
   is_inside_shared = outside == 0 or 0 < inside < outside
   var shares = List<Share>()
   if inside > 0 {
-    shares.push(@side(boundary, true, must_hide_blanks and is_inside_shared))
+    shares.push(@side(boundary, true, must_share_blanks and is_inside_shared))
   }
 
   if outside > 0 {
-    shares.push(@side(boundary, false, must_hide_blanks and not is_inside_shared))
+    shares.push(@side(boundary, false, must_share_blanks and not is_inside_shared))
   }
 
-  if @blanks > 0 and not must_hide_blanks { shares.push(@unknown()) }
+  if @blanks > 0 and not must_share_blanks { shares.push(@unknown()) }
   shares
 }
 
@@ -406,7 +402,7 @@ fn crowd_on(list: Staff, released: [Fact], about: TopicId, day: time.Date) -> Cr
 }
 
 // There are blanks, but too few for an answer of their own.
-fn Crowd.must_hide_blanks(self, promised: Promise) -> Bool { 0 < @blanks < promised }
+fn Crowd.must_share_blanks(self, promised: Promise) -> Bool { 0 < @blanks < promised }
 
 fn Crowd.unknown(self) -> Share { Share { answer: :unknown, size: @blanks } }
 
@@ -427,9 +423,12 @@ spec fn allows(answer: Answer, value: Int) -> Bool {
   }
 }
 
-spec fn allows_blank(answer: Answer) -> Bool {
-  answer is :unknown | :withheld | :one_of(_, true) | :side(_, _, true)
+// The answer is `unknown`, or it's one that the blanks share, which ends in `or unknown`.
+spec fn says_unknown(answer: Answer) -> Bool {
+  answer is :unknown | :one_of(_, true) | :side(_, _, true)
 }
+
+spec fn allows_blank(answer: Answer) -> Bool { says_unknown(answer) or answer is :withheld }
 
 spec fn allows_cell(answer: Answer, cell: Int?) -> Bool {
   if cell is some(value) { allows(answer, value) } else { allows_blank(answer) }
@@ -475,8 +474,8 @@ spec fn is_asks_answer(answer: Answer, crowd: Crowd, cuts: [widening.Cut], promi
         given == widening.group_of(crowd.values, own, cuts, promised).deduped()
       })
       and crowd.values.last() is some(greatest)
-      and or_unknown == (must_share(crowd, promised) and given.has(greatest))
-    :unknown => not must_share(crowd, promised)
+      and or_unknown == (must_share_blanks_spec(crowd, promised) and given.has(greatest))
+    :unknown => not must_share_blanks_spec(crowd, promised)
     else => false
   }
 }
@@ -489,9 +488,11 @@ spec fn is_checks_answer(answer: Answer, crowd: Crowd, placed: Boundary?, promis
       here = topic.side_size(crowd.values, boundary, is_inside)
       across = topic.side_size(crowd.values, boundary, not is_inside)
       is_shared = across == 0 or here < across or (here == across and not is_inside)
-      placed == boundary and here > 0 and or_unknown == (must_share(crowd, promised) and is_shared)
+      placed == boundary
+        and here > 0
+        and or_unknown == (must_share_blanks_spec(crowd, promised) and is_shared)
     }
-    :unknown => placed is not none and not must_share(crowd, promised)
+    :unknown => placed is not none and not must_share_blanks_spec(crowd, promised)
     :withheld => placed is none
     :one_of(_, _) => false
   }
@@ -508,7 +509,8 @@ spec fn is_crowd(
     and crowd.blanks == listed_blanks(list.employees, released, about, day)
 }
 
-spec fn must_share(crowd: Crowd, promised: Int) -> Bool {
+// This is kept apart from `Crowd.must_share_blanks`, so that one slip can't change both.
+spec fn must_share_blanks_spec(crowd: Crowd, promised: Int) -> Bool {
   crowd.blanks > 0 and crowd.blanks < promised
 }
 
@@ -563,6 +565,7 @@ proof fn answer_counts_group(
   widening.group_is_whole(values, own, cuts, promised)
 }
 
+// A preview's crowd can be counted from the values and the blanks, without the staff list.
 proof fn values_count_the_crowd(list: Staff, released: [Fact], fact: Fact, crowd: Crowd) {
   require is_crowd(crowd, list, released, fact.about, fact.day)
 
@@ -571,6 +574,7 @@ proof fn values_count_the_crowd(list: Staff, released: [Fact], fact: Fact, crowd
   fact_counts_values(list.employees, released, fact)
 }
 
+// Anyone who fits what's been released is among the values or the blanks, so she has a preview.
 proof fn crowd_has_each_cell(
   employees: [Employee],
   released: [Fact],
@@ -586,6 +590,7 @@ proof fn crowd_has_each_cell(
   }
 }
 
+// The values and the blanks add up to the whole crowd, so an answer for all of them fits enough.
 proof fn crowd_is_values_and_blanks(
   employees: [Employee],
   released: [Fact],
@@ -601,6 +606,7 @@ proof fn crowd_is_values_and_blanks(
   }
 }
 
+// This is the induction behind `values_count_the_crowd`, which goes one employee at a time.
 proof fn fact_counts_values(employees: [Employee], released: [Fact], fact: Fact) {
   claim employees.count(each => fits_all(each, released + [fact]))
     == listed_values(employees, released, fact.about, fact.day)
