@@ -64,19 +64,17 @@ pub fn Fact.words(self, list: Staff) -> Text {
   "{column.name} {answer}"
 }
 
-// `crowd` is the number of employees who would fit everything, once this fact was released too.
-pub type Preview { pub readonly fact: Fact, pub readonly crowd: Size }
-
-// The caller's preview in words, with the size of the longest words that anyone in her crowd gets.
-pub type Worded {
-  pub readonly preview: Preview,
-  pub readonly words: Text,
-  pub readonly longest: Size,
-}
+// What a caller is shown. `crowd` is the number of employees who would fit everything, once this
+// fact was released too.
+pub type Preview { pub readonly fact: Fact, pub readonly words: Text, pub readonly crowd: Size }
 
 // She approves a preview by repeating its code, which she can only know by reading it. The preview
 // is frozen because an adviser could time a copy of it.
-pub type Offer { pub readonly worded: Frozen<Worded>, pub readonly code: Text }
+pub type Offer {
+  pub readonly preview: Frozen<Preview>,
+  pub readonly code: Text,
+  pub readonly longest: Size,  // the size of the longest words that anyone in her crowd gets
+}
 
 // Only `Cover.approve` makes one, and the switchboard carries no other kind of fact.
 pub type Approved { pub readonly fact: Fact }
@@ -94,7 +92,7 @@ pub unique type Cover {
   claim fits_all(@caller, @released)
   claim crowd_size(@staff, @released) >= @promised
   // That will still be so if she approves what's on offer, whose crowd is counted exactly.
-  claim if @offered?.worded.preview is some(preview) {
+  claim if @offered?.preview is some(preview) {
     fits(@caller, preview.fact)
       and preview.crowd >= @promised
       and preview.crowd == crowd_size(@staff, @released + [preview.fact])
@@ -119,14 +117,14 @@ pub fn Cover.new(take list: Frozen<Staff>, id: Str, promised: Promise) -> Cover?
 // Works out the answer to a question, and holds it until the caller approves or declines it.
 // Returns none if the task is canceled first.
 pub fn Cover.offer(edit self, question: Question, day: time.Date) -> Offer? {
-  claim if result?.worded.preview is some(preview) {
+  claim if result?.preview is some(preview) {
     preview.fact.about == question.about and preview.fact.day == day
   }
 
   claim if result is some(offer) {
     every_preview(@staff, @released, question, day, @promised) returns _
-      and every_preview(@staff, @released, question, day, @promised).has(offer.worded.preview)
-      and offer.worded.words == offer.worded.preview.fact.words(@staff)
+      and every_preview(@staff, @released, question, day, @promised).has(offer.preview.value)
+      and offer.preview.words == offer.preview.fact.words(@staff)
   }
 
   // The code is six digits, drawn once for this offer from all that there are.
@@ -139,44 +137,50 @@ pub fn Cover.offer(edit self, question: Question, day: time.Date) -> Offer? {
 
   claim @offered == result and @is_like(old self) and @released == old @released
 
-  // With a long staff list, this would hold up the other connections.
-  computed = cores.compute(() => Frozen.of(@pick_preview(question, day)))
   code = clock.random_id(1_000_000).zero_pad(6)
-  @offered = computed.map(worded => Offer { worded, code })
+
+  // With a long staff list, this would hold up the other connections.
+  @offered = cores.compute(() => @make_offer(question, day, code))
   @offered
 }
 
-// An adviser can time this, so every preview is put into words, and each is looked at.
-fn Cover.pick_preview(self, question: Question, day: time.Date) -> Worded {
-  claim every_preview(@staff, @released, question, day, @promised).has(result.preview)
-  claim fits(@caller, result.preview.fact) and result.words == result.preview.fact.words(@staff)
+fn Cover.make_offer(self, question: Question, day: time.Date, code: Str) -> Offer {
+  claim every_preview(@staff, @released, question, day, @promised).has(result.preview.value)
+  claim fits(@caller, result.preview.fact) and result.code == code
 
-  var previews = every_preview(@staff, @released, question, day, @promised)
-  var words = previews.map(preview => preview.fact.words(@staff))
+  previews = every_preview(@staff, @released, question, day, @promised)
+  var longest: Size = 0
+  for preview in previews { longest = max(longest, preview.words.size) }
+  Offer { preview: Frozen.of(own_preview(previews, @caller)), code, longest }
+}
 
-  var own = 0, longest: Size = 0
+// An adviser can time this, so it looks at every preview, even once it has found hers.
+fn own_preview(take previews: List<Preview>, caller: Employee) -> Preview {
+  proved require previews.any(preview => fits(caller, preview.fact))
+  claim (old previews).has(result) and fits(caller, result.fact)
+
+  var own = 0
   for at, preview in previews {
-    invariant if previews[..at].any(each => fits(@caller, each.fact)) {
-      own < at and fits(@caller, previews[own].fact)
+    invariant if previews[..at].any(each => fits(caller, each.fact)) {
+      own < at and fits(caller, previews[own].fact)
     }
 
-    if preview.fact.fits(@caller) { own = at }
-    longest = max(longest, words[at].size)
+    if preview.fact.fits(caller) { own = at }
   }
 
-  Worded { preview: previews.swap_remove(own), words: words.swap_remove(own), longest }
+  previews.swap_remove(own)
 }
 
 // Releases what's on offer, if it's about this topic and has this code.
 pub fn Cover.approve(edit self, about: TopicId, code: Text?) -> Approved fails Refusal {
   claim @is_like(old self)
   claim if fails { @released == old @released and @offered == old @offered }
-  claim if old @offered is some(offer) and offer.worded.preview.fact.about == about {
+  claim if old @offered is some(offer) and offer.preview.fact.about == about {
     if code == offer.code {
       succeeds
-        and result.fact == offer.worded.preview.fact
+        and result.fact == offer.preview.fact
         and @offered is none
-        and @released == old @released + [offer.worded.preview.fact]
+        and @released == old @released + [offer.preview.fact]
     } else {
       fails Refusal.wrong_code
     }
@@ -185,7 +189,7 @@ pub fn Cover.approve(edit self, about: TopicId, code: Text?) -> Approved fails R
   }
 
   offer = @offered else fail Refusal.not_asked
-  preview = offer.worded.preview
+  preview = offer.preview
   if preview.fact.about != about { fail Refusal.not_asked }
   if code != offer.code { fail Refusal.wrong_code }
   @released.push(preview.fact)
@@ -197,10 +201,10 @@ pub fn Cover.approve(edit self, about: TopicId, code: Text?) -> Approved fails R
 // Drops what's on offer. Returns false unless it's about this topic.
 pub fn Cover.decline(edit self, about: TopicId) -> Bool {
   claim @is_like(old self) and @released == old @released
-  claim result == (old @offered is some(offer) and offer.worded.preview.fact.about == about)
+  claim result == (old @offered is some(offer) and offer.preview.fact.about == about)
   claim if result { @offered is none } else { @offered == old @offered }
 
-  if @offered?.worded.preview.fact.about != about { return false }
+  if @offered?.preview.fact.about != about { return false }
   @offered = none
   true
 }
@@ -221,6 +225,8 @@ fn every_preview(
       and preview.crowd >= promised
       and preview.crowd == crowd_size(list, released + [preview.fact])
   }
+
+  claim every preview in result { preview.words == preview.fact.words(list) }
 
   // Everyone in the crowd fits one of them, and no other. So an answer's width doesn't give her
   // away, since anyone else who fits it would have had the same.
@@ -280,9 +286,9 @@ fn every_preview(
     every share in shares { not says_unknown(share.answer) }
   }
 
-  previews = shares.map(share => Preview {
-    fact: Fact { about, day, answer: share.answer },
-    crowd: share.size,
+  previews = shares.map(share => {
+    fact = Fact { about, day, answer: share.answer }
+    Preview { words: fact.words(list), fact, crowd: share.size }
   })
 
   prove every preview in previews {

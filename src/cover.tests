@@ -43,9 +43,9 @@ fn call(people: [Person], id: Int, promised: Promise, steps: [Step]) -> List<Tex
       some(text) => :check(list.topics[about].parse_boundary(text) else panic("that's a value"))
     }
 
-    Offer { worded, code } =
+    Offer { preview, code, .. } =
       caller.offer(Question { about, kind }, day) else panic("nothing cancels this")
-    Worded { preview, words, .. } = worded.value
+    words = preview.words
     with_value = count_fitting(people.filter(each => not each.is_blank(subject.name)), told)
     if value is some(text) {
       expect words == plain_model.answer_check(people, id, told, subject.name, text, day, promised)

@@ -69,8 +69,8 @@ spec fn are_in_step(hers: Cover, others: Cover) -> Bool {
   identical(hers.staff, others.staff)
     and hers.promised == others.promised
     and hers.released == others.released
-    and hers.offered?.worded.preview.fact.about == others.offered?.worded.preview.fact.about
-    and if hers.offered?.worded.preview is some(preview) and fits(others.caller, preview.fact) {
-      others.offered?.worded.preview == preview
+    and hers.offered?.preview.fact.about == others.offered?.preview.fact.about
+    and if hers.offered?.preview is some(preview) and fits(others.caller, preview.fact) {
+      others.offered?.preview == preview
     }
 }

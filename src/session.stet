@@ -75,7 +75,7 @@ fn send_preview(edit connection: Connection, edit caller: Cover, question: Quest
   offer = caller.offer(question, time.date(Clock.now())) else fail listener.EndReason.aborted
 
   // A check's answer has one name at most, and a hold would show whether it was withheld.
-  if question.kind is :check(_) or offer.worded.longest <= short_words_size {
+  if question.kind is :check(_) or offer.longest <= short_words_size {
     return connection.send(preview_line(offer))
   }
 
@@ -88,7 +88,7 @@ fn send_preview(edit connection: Connection, edit caller: Cover, question: Quest
 fn write_in_fixed_time(socket: net.ConnId, offer: Offer) -> Net.write {
   // A client that shares this CPU can't begin its wait until the relay has paused.
   Timer.block_core(50us)
-  until = Clock.monotonic() + 200us + offer.worded.longest / 100 * 1us
+  until = Clock.monotonic() + 200us + offer.longest / 100 * 1us
 
   // The write starts first, and the hold as soon as the write ends or has to wait for the caller.
   (_, outcome) = tasks.all(
@@ -100,7 +100,7 @@ fn write_in_fixed_time(socket: net.ConnId, offer: Offer) -> Net.write {
 }
 
 fn preview_line(offer: Offer) -> Text {
-  "PREVIEW {offer.worded.preview.crowd} {offer.worded.words} code {offer.code}\n"
+  "PREVIEW {offer.preview.crowd} {offer.preview.words} code {offer.code}\n"
 }
 
 fn obey_caller(command: Command, edit caller: Cover, handset: Handset) {
