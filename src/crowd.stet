@@ -4,65 +4,12 @@
 // Nothing here is told who the caller is, and that's the main idea of the program. Everyone in her
 // crowd leads to the same previews, so the way that they're drawn can't give her away. cover.stet
 // then picks the one that fits her.
+part facts, shares
+
 import time
 import ./protocol { Question }
 import ./setup { Promise }
 import ./staff { Employee, Staff, TopicId }
-import ./topic { Boundary, Topic }
-import ./widening
-
-pub type Answer =
-  // For an ASK. With `or_unknown`, it also fits those whose cell is blank.
-  | one_of(List<Int>, or_unknown: Bool)
-  // For a CHECK. A blank is on neither side, so she too fits only with `or_unknown`.
-  | side(Boundary, is_inside: Bool, or_unknown: Bool)
-  // For either. `withheld` fits everyone, and `unknown` just those whose cell is blank.
-  | withheld
-  | unknown
-
-// Says that on this day, the caller's cell on this topic fits this answer.
-pub type Fact {
-  pub readonly about: TopicId,
-  pub readonly day: time.Date,
-  pub readonly answer: Answer,
-}
-  claim if @answer is :one_of(values, _) { values.is_sorted() }
-
-pub fn Fact.fits(self, employee: Employee) -> Bool {
-  own = employee.value(@about, @day)
-  match @answer {
-    :one_of(values, or_unknown) => if own is some(value) { values.has(value) } else { or_unknown }
-    :side(boundary, is_inside, or_unknown) => if own is some(value) {
-      boundary.has(value) == is_inside
-    } else {
-      or_unknown
-    }
-    :withheld => true
-    :unknown => own is none
-  }
-}
-
-// The caller's preview and the adviser's copy both use these words, such as `grade 3 to 5`.
-pub fn Fact.words(self, list: Staff) -> Text {
-  // Words that have to be true of a blank never say that there's a value.
-  spec name = list.topics[@about].name
-  claim if allows_blank(@answer) {
-    result == name + " unknown" or result == name + " withheld" or result.ends_with(" or unknown")
-  }
-
-  column = list.topics[@about]
-  answer = match @answer {
-    :one_of(values, false) => column.describe(values, @day)
-    :one_of(values, true) => "{column.describe(values, @day)} or unknown"
-    :side(boundary, is_inside, false) => column.describe_side(boundary, is_inside, @day)
-    :side(boundary, is_inside, true) =>
-      "{column.describe_side(boundary, is_inside, @day)}, or unknown"
-    :withheld => "withheld"
-    :unknown => "unknown"
-  }
-
-  "{column.name} {answer}"
-}
 
 // What a caller is shown. `crowd` is the number of employees who would fit everything, once this
 // fact was released too.
@@ -166,86 +113,6 @@ pub fn every_preview(
   previews
 }
 
-// An answer, and how many of the crowd get it.
-data Share { answer: Answer, size: Size }
-
-// Gives each group of values an answer, as narrow as the promise allows.
-fn Crowd.divide_for_ask(self, column: Topic, promised: Promise) -> List<Share> {
-  proved require @values.is_sorted() and @values.size >= promised
-  claim is_division(result, self, promised)
-  claim every share in result {
-    is_asks_answer(share.answer, self, column.cuts(@values), promised)
-  }
-
-  must_share_blanks = @must_share_blanks(promised)
-  last = @values[@values.size - 1]
-  cuts = column.cuts(@values)
-  groups = widening.divide(@values, cuts, promised)
-  var shares = List<Share>()
-  for done, each in groups {
-    invariant every share in shares {
-      is_counted(share, self, promised) and is_asks_answer(share.answer, self, cuts, promised)
-    }
-
-    invariant shares.size == done and every at in 0..done {
-      every value in groups[at] { allows(shares[at].answer, value) }
-    }
-
-    var group = copy each
-
-    // Blanks that can't have an answer of their own share the one that has the last value.
-    or_unknown = must_share_blanks and group.has(last)
-    size = group.size + if or_unknown { @blanks } else { 0 }
-    group.dedup()
-    answer = Answer.one_of(group, or_unknown)
-    proof widening.group_hides_caller(@values, each[0], cuts, promised)
-    proof answer_counts_group(answer, @values, each[0], cuts, promised)
-    shares.push(Share { answer, size })
-  }
-
-  if @blanks > 0 and not must_share_blanks { shares.push(@unknown()) }
-  shares
-}
-
-// Gives each side of the boundary an answer, once the boundary has been placed.
-fn Crowd.divide_for_check(self, column: Topic, asked: Boundary, promised: Promise) -> List<Share> {
-  proved require @values.is_sorted() and @values.size >= promised
-  claim is_division(result, self, promised)
-  claim every share in result {
-    is_checks_answer(share.answer, self, column.place_boundary(asked, @values, promised), promised)
-  }
-
-  // What's withheld is withheld from the blanks too, or it would say that the caller has a value.
-  boundary = column.place_boundary(asked, @values, promised) else return [@withheld()]
-  inside = boundary.count_side(@values, true)
-  outside = boundary.count_side(@values, false)
-
-  // Blanks that can't have an answer of their own share the smaller side, or the only one.
-  must_share_blanks = @must_share_blanks(promised)
-  is_inside_shared = outside == 0 or 0 < inside < outside
-  var shares = List<Share>()
-  if inside > 0 {
-    shares.push(@side(boundary, true, must_share_blanks and is_inside_shared))
-  }
-
-  if outside > 0 {
-    shares.push(@side(boundary, false, must_share_blanks and not is_inside_shared))
-  }
-
-  if @blanks > 0 and not must_share_blanks { shares.push(@unknown()) }
-  shares
-}
-
-fn Crowd.side(self, boundary: Boundary, is_inside: Bool, or_unknown: Bool) -> Share {
-  proved require @values.is_sorted()
-  claim result.answer == :side(boundary, is_inside, or_unknown)
-    and result.size == @count(result.answer)
-  claim result.size >= topic.side_size(@values, boundary, is_inside)
-
-  size = boundary.count_side(@values, is_inside) + if or_unknown { @blanks } else { 0 }
-  Share { answer: :side(boundary, is_inside, or_unknown), size }
-}
-
 // Everyone who fits what's been released: their values on one topic, in order, and how many of them
 // have none.
 data Crowd { values: List<Int>, blanks: Size }
@@ -265,42 +132,7 @@ fn crowd_on(list: Staff, released: [Fact], about: TopicId, day: time.Date) -> Cr
   Crowd { values: values.sorted(), blanks }
 }
 
-// There are blanks, but too few for an answer of their own.
-fn Crowd.must_share_blanks(self, promised: Promise) -> Bool { 0 < @blanks < promised }
-
-fn Crowd.unknown(self) -> Share { Share { answer: :unknown, size: @blanks } }
-
-fn Crowd.withheld(self) -> Share { Share { answer: :withheld, size: @values.size + @blanks } }
-
 // ## The terms of the claims
-
-spec fn value_of(employee: Employee, about: TopicId, day: time.Date) -> Int? {
-  if about < employee.cells.size { employee.value(about, day) } else { none }
-}
-
-spec fn allows(answer: Answer, value: Int) -> Bool {
-  match answer {
-    :one_of(values, _) => values.has(value)
-    :side(boundary, is_inside, _) => topic.is_yes(boundary, value) == is_inside
-    :withheld => true
-    :unknown => false
-  }
-}
-
-// The answer is `unknown`, or it's one that the blanks share, which ends in `or unknown`.
-spec fn says_unknown(answer: Answer) -> Bool {
-  answer is :unknown | :one_of(_, true) | :side(_, _, true)
-}
-
-spec fn allows_blank(answer: Answer) -> Bool { says_unknown(answer) or answer is :withheld }
-
-spec fn allows_cell(answer: Answer, cell: Int?) -> Bool {
-  if cell is some(value) { allows(answer, value) } else { allows_blank(answer) }
-}
-
-pub spec fn fits(employee: Employee, fact: Fact) -> Bool {
-  allows_cell(fact.answer, value_of(employee, fact.about, fact.day))
-}
 
 spec fn Crowd.has(self, cell: Int?) -> Bool {
   if cell is some(value) { @values.has(value) } else { @blanks > 0 }
@@ -308,58 +140,6 @@ spec fn Crowd.has(self, cell: Int?) -> Bool {
 
 spec fn Crowd.count(self, answer: Answer) -> Int {
   @values.count(value => allows(answer, value)) + if allows_blank(answer) { @blanks } else { 0 }
-}
-
-// The share is just those who fit its answer, and they're enough.
-spec fn is_counted(share: Share, crowd: Crowd, promised: Int) -> Bool {
-  share.size == crowd.count(share.answer) and share.size >= promised
-}
-
-// Each of the crowd is in one share, and no other.
-spec fn is_division(shares: [Share], crowd: Crowd, promised: Int) -> Bool {
-  (every share in shares { is_counted(share, crowd, promised) }) and every cell: Int? {
-    if crowd.has(cell) {
-      (any hers in shares { allows_cell(hers.answer, cell) }) and every hers in shares {
-        every other in shares {
-          if allows_cell(hers.answer, cell) and allows_cell(other.answer, cell) { other == hers }
-        }
-      }
-    }
-  }
-}
-
-// Those who have a value get their group. Blanks get an answer of their own if they can, and
-// otherwise share the one that has the greatest value.
-spec fn is_asks_answer(answer: Answer, crowd: Crowd, cuts: [widening.Cut], promised: Int) -> Bool {
-  match answer {
-    :one_of(given, or_unknown) => given.is_sorted()
-      and given.size > 0
-      and (every own in given {
-        given == widening.group_of(crowd.values, own, cuts, promised).deduped()
-      })
-      and crowd.values.last() is some(greatest)
-      and or_unknown == (must_share_blanks_spec(crowd, promised) and given.has(greatest))
-    :unknown => not must_share_blanks_spec(crowd, promised)
-    else => false
-  }
-}
-
-// Those who have a value get their side. Blanks get an answer of their own if they can. Otherwise
-// they share the only side, or the one with fewer people, which on a tie is the outside.
-spec fn is_checks_answer(answer: Answer, crowd: Crowd, placed: Boundary?, promised: Int) -> Bool {
-  match answer {
-    :side(boundary, is_inside, or_unknown) => {
-      here = topic.side_size(crowd.values, boundary, is_inside)
-      across = topic.side_size(crowd.values, boundary, not is_inside)
-      is_shared = across == 0 or here < across or (here == across and not is_inside)
-      placed == boundary
-        and here > 0
-        and or_unknown == (must_share_blanks_spec(crowd, promised) and is_shared)
-    }
-    :unknown => placed is not none and not must_share_blanks_spec(crowd, promised)
-    :withheld => placed is none
-    :one_of(_, _) => false
-  }
 }
 
 spec fn is_crowd(
@@ -371,15 +151,6 @@ spec fn is_crowd(
 ) -> Bool {
   is_permutation(crowd.values, listed_values(list.employees, released, about, day))
     and crowd.blanks == listed_blanks(list.employees, released, about, day)
-}
-
-// This is kept apart from `Crowd.must_share_blanks`, so that one slip can't change both.
-spec fn must_share_blanks_spec(crowd: Crowd, promised: Int) -> Bool {
-  crowd.blanks > 0 and crowd.blanks < promised
-}
-
-pub spec fn fits_all(employee: Employee, facts: [Fact]) -> Bool {
-  every fact in facts { fits(employee, fact) }
 }
 
 pub spec fn crowd_size(list: Staff, facts: [Fact]) -> Int {
@@ -405,25 +176,6 @@ spec fn listed_blanks(
 }
 
 // ## Lemmas
-
-// An answer that lists a group's values is true of just as many values as the group has.
-proof fn answer_counts_group(
-  answer: Answer,
-  values: [Int],
-  own: Int,
-  cuts: [widening.Cut],
-  promised: Int,
-) {
-  spec group = widening.group_of(values, own, cuts, promised)
-
-  require every value: Int { allows(answer, value) == group.has(value) }
-
-  claim group.size == values.count(value => allows(answer, value))
-
-  // The group and the answer pick out the same values, so they count the same.
-  count_same(values, value => group.has(value), value => allows(answer, value))
-  widening.group_is_whole(values, own, cuts, promised)
-}
 
 // A preview's crowd can be counted from the values and the blanks, without the staff list.
 proof fn values_count_the_crowd(list: Staff, released: [Fact], fact: Fact, crowd: Crowd) {
