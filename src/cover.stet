@@ -21,6 +21,8 @@ pub type Offer {
   pub readonly longest: Size,  // the size of the longest words that anyone in her crowd gets
 }
 
+fn Offer.about(self) -> TopicId { @preview.fact.about }
+
 // Only `Cover.approve` makes one, and the switchboard carries no other kind of fact.
 pub type Approved { pub readonly fact: Fact }
 
@@ -120,7 +122,7 @@ fn own_preview(take previews: List<Preview>, caller: Employee) -> Preview {
 pub fn Cover.approve(edit self, about: TopicId, code: Text?) -> Approved fails Refusal {
   claim @is_like(old self)
   claim if fails { @released == old @released and @offered == old @offered }
-  claim if old @offered is some(offer) and offer.preview.fact.about == about {
+  claim if old @offered is some(offer) and offer.about() == about {
     if code == offer.code {
       succeeds
         and result.fact == offer.preview.fact
@@ -134,11 +136,10 @@ pub fn Cover.approve(edit self, about: TopicId, code: Text?) -> Approved fails R
   }
 
   offer = @offered else fail Refusal.not_asked
-  preview = offer.preview
-  if preview.fact.about != about { fail Refusal.not_asked }
+  if offer.about() != about { fail Refusal.not_asked }
   if code != offer.code { fail Refusal.wrong_code }
-  @released.push(preview.fact)
-  approved = Approved { fact: preview.fact }
+  @released.push(offer.preview.fact)
+  approved = Approved { fact: offer.preview.fact }
   @offered = none
   approved
 }
@@ -146,10 +147,10 @@ pub fn Cover.approve(edit self, about: TopicId, code: Text?) -> Approved fails R
 // Drops what's on offer. Returns false unless it's about this topic.
 pub fn Cover.decline(edit self, about: TopicId) -> Bool {
   claim @is_like(old self) and @released == old @released
-  claim result == (old @offered is some(offer) and offer.preview.fact.about == about)
+  claim result == (old @offered is some(offer) and offer.about() == about)
   claim if result { @offered is none } else { @offered == old @offered }
 
-  if @offered?.preview.fact.about != about { return false }
+  if @offered?.about() != about { return false }
   @offered = none
   true
 }

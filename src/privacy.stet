@@ -69,7 +69,7 @@ spec fn are_in_step(hers: Cover, others: Cover) -> Bool {
   identical(hers.staff, others.staff)
     and hers.promised == others.promised
     and hers.released == others.released
-    and hers.offered?.preview.fact.about == others.offered?.preview.fact.about
+    and hers.offered?.about() == others.offered?.about()
     and if hers.offered?.preview is some(preview) and fits(others.caller, preview.fact) {
       others.offered?.preview == preview
     }
