@@ -4,16 +4,13 @@
 Work takes no time in a simulation, so this needs the built relay.
 """
 import collections
-import os
-import pathlib
 import random
-import socket
 import statistics
-import subprocess
 import time
 
+from relay import running_relay, sign_in, tell, wait_for, write_files
+
 SIZE = 100_000
-port = int(os.environ["PORT"])
 rng = random.Random(1)
 
 teams = [n for n in range(SIZE // 5) for _ in range(rng.randint(5, 9))]
@@ -35,34 +32,8 @@ checks = ["team team 0", "unit division 0", "office HQ", "pay 1", "service 3", "
 questions = [f"ASK {heading.split(':')[0]}" for heading in columns] + [f"CHECK {each}" for each in checks]
 
 
-def write_files():
-    rows = [["id", *columns]] + [[f"e{n}", *(cell(n) for cell in columns.values())] for n in range(SIZE)]
-    pathlib.Path("staff.csv").write_text("".join(",".join(map(str, row)) + "\n" for row in rows))
-    pathlib.Path("callers").write_text("".join(f"e{n} 0 secret-token-of-e{n}\n" for n in range(SIZE)))
-    pathlib.Path("advisers").write_text("pat 0 secret-token-of-pat\n")
-
-
-def tell(client, line):
-    client.write(line.encode() + b"\n")
-    client.flush()
-
-
-def wait_for(client, word):
-    while not (line := client.readline().decode()).startswith(word):
-        assert line and not line.startswith("ERROR"), line
-
-
-def sign_in(line):
-    peer = socket.create_connection(("127.0.0.1", port), timeout=60)
-    peer.setsockopt(socket.IPPROTO_TCP, socket.TCP_NODELAY, 1)
-    client = peer.makefile("rwb")
-    tell(client, line)
-    wait_for(client, "TOPICS")
-    return client
-
-
 def start_call(employee):
-    adviser, caller = sign_in("ADVISE secret-token-of-pat"), sign_in(f"CALL secret-token-of-e{employee}")
+    adviser, caller = sign_in("ADVISE", "pat"), sign_in("CALL", f"e{employee}")
     tell(adviser, "NEXT")
     wait_for(adviser, "CONNECTED")
     return adviser, caller
@@ -92,21 +63,11 @@ def find_leak(calls, question):
     return f"{question} takes {max(usual) / min(usual):.2f} times as long for one caller as for another"
 
 
-write_files()
-relay = subprocess.Popen(
-    [os.environ["PROGRAM"], f"--listen=127.0.0.1:{port}", "--promise=5", "--staff=staff.csv"]
-    + ["--caller-tokens=callers", "--adviser-tokens=advisers"],
-    env={**os.environ, "PLAINTEXT": "1"},
-    stdout=subprocess.PIPE,
-)
-try:
-    assert relay.stdout.readline().startswith(b"listening"), "the relay didn't start"
-
+write_files(columns, [[f"e{n}", *(cell(n) for cell in columns.values())] for n in range(SIZE)])
+with running_relay(promise=5, PLAINTEXT="1"):
     # The callers are from each end of the list, from teams of nine and five, and drawn at random.
     team_sizes = collections.Counter(teams)
     by_team = [next(n for n in range(SIZE) if team_sizes[teams[n]] == size) for size in (9, 5)]
     calls = [start_call(n) for n in [0, SIZE - 1] + by_team + rng.sample(range(SIZE), 2)]
     leaks = [leak for question in questions if (leak := find_leak(calls, question))]
     assert not leaks, leaks
-finally:
-    relay.kill()

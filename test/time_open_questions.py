@@ -5,53 +5,19 @@ Work takes no time in a simulation, so this needs the built relay.
 """
 import math
 import os
-import pathlib
 import random
-import socket
-import subprocess
 import time
+
+from relay import running_relay, sign_in, tell, wait_for, write_files
 
 SIZE = 100_000
 HQ_SIZE = 90_000
-port = int(os.environ["PORT"])
 cpus = sorted(os.sched_getaffinity(0))
 rng = random.Random(1)
 
 
-def write_files(hq):
-    def office(n):
-        return hq if n < HQ_SIZE else f"Region {n % 7}/County {n % 49}/Town {n % 343}/Site {n}"
-
-    rows = (f"e{n},{office(n)},{n % 2 + 1}\n" for n in range(SIZE))
-    pathlib.Path("staff.csv").write_text("id,office,grade:number\n" + "".join(rows))
-    pathlib.Path("callers").write_text("".join(f"e{n} 0 secret-token-of-e{n}\n" for n in range(SIZE)))
-    pathlib.Path("advisers").write_text("pat 0 secret-token-of-pat\n")
-
-
-def tell(client, line):
-    client.write(line.encode() + b"\n")
-    client.flush()
-
-
-def wait_for(client, word):
-    while not (line := client.readline().decode()).startswith(word):
-        assert line and not line.startswith("ERROR"), line
-    return line
-
-
-def sign_in(line, is_narrow=False):
-    """A narrow connection has a real network's packets, and a long preview doesn't fit in it."""
-    peer = socket.socket()
-    peer.settimeout(60)
-    peer.setsockopt(socket.IPPROTO_TCP, socket.TCP_NODELAY, 1)
-    if is_narrow:
-        peer.setsockopt(socket.IPPROTO_TCP, socket.TCP_MAXSEG, 1400)
-        peer.setsockopt(socket.SOL_SOCKET, socket.SO_RCVBUF, 16_000)
-    peer.connect(("127.0.0.1", port))
-    client = peer.makefile("rwb")
-    tell(client, line)
-    wait_for(client, "TOPICS")
-    return client
+def office(n, hq):
+    return hq if n < HQ_SIZE else f"Region {n % 7}/County {n % 49}/Town {n % 343}/Site {n}"
 
 
 def quieten(relay):
@@ -76,7 +42,7 @@ def gather_clues(adviser):
 
 def hold_call(relay, adviser, employee, is_narrow):
     """Returns the adviser's clues, and whether the caller's answer was the short one."""
-    with sign_in(f"CALL secret-token-of-e{employee}", is_narrow) as caller:
+    with sign_in("CALL", f"e{employee}", is_narrow) as caller:
         tell(adviser, "NEXT")
         wait_for(adviser, "CONNECTED")
         tell(adviser, "CHECK grade 2")
@@ -96,22 +62,12 @@ def hold_call(relay, adviser, employee, is_narrow):
 
 
 def hold_calls(count, promise, hq, is_narrow):
-    write_files(hq)
+    write_files(["office", "grade:number"], [[f"e{n}", office(n, hq), n % 2 + 1] for n in range(SIZE)])
     os.sched_setaffinity(0, cpus)
-    relay = subprocess.Popen(
-        [os.environ["PROGRAM"], f"--listen=127.0.0.1:{port}", f"--promise={promise}", "--staff=staff.csv"]
-        + ["--caller-tokens=callers", "--adviser-tokens=advisers"],
-        env={**os.environ, "PLAINTEXT": "1"},
-        stdout=subprocess.PIPE,
-    )
-    try:
-        assert relay.stdout.readline().startswith(b"listening"), "the relay didn't start"
-        adviser = sign_in("ADVISE secret-token-of-pat")
+    with running_relay(promise, PLAINTEXT="1") as relay:
+        adviser = sign_in("ADVISE", "pat")
         places = rng.sample([range(1, HQ_SIZE, 2), range(HQ_SIZE + 1, SIZE, 2)] * (count // 2), count)
         return [hold_call(relay, adviser, rng.choice(place), is_narrow) for place in places]
-    finally:
-        relay.kill()
-        relay.wait()
 
 
 def count_right(calls, clue, threshold, is_short_under):

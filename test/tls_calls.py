@@ -1,46 +1,30 @@
 #!/usr/bin/env python3
 """Holds calls over TLS with the built relay, and checks that the log and the wire don't mark her."""
-import os
-import pathlib
 import re
-import socket
 import ssl
 import subprocess
 
-port = int(os.environ["PORT"])
-pathlib.Path("staff.csv").write_text("id,office\nannika,North/York\nbeatrix,North/Leeds\n")
-pathlib.Path("callers").write_text("annika 0 secret-token-of-annika\nbeatrix 0 secret-token-of-beatrix\n")
-pathlib.Path("advisers").write_text("pat 0 secret-token-of-pat\n")
+from relay import connect, relay_command, running_relay, tell, token, write_files
+
+write_files(["office"], [["annika", "North/York"], ["beatrix", "North/Leeds"]])
 subprocess.run(
     "openssl req -x509 -newkey ec -pkeyopt ec_paramgen_curve:P-256 -nodes -keyout key.pem"
     " -out cert.pem -subj /CN=localhost -addext subjectAltName=DNS:localhost".split(),
     check=True,
     capture_output=True,
 )
-command = [
-    os.environ["PROGRAM"],
-    f"--listen=127.0.0.1:{port}",
-    "--promise=2",
-    "--staff=staff.csv",
-    "--caller-tokens=callers",
-    "--adviser-tokens=advisers",
-]
-
-
-def connect():
-    return socket.create_connection(("127.0.0.1", port), timeout=20)
 
 
 def connect_securely():
     context = ssl.create_default_context(cafile="cert.pem")
-    return context.wrap_socket(connect(), server_hostname="localhost").makefile("rw")
+    return context.wrap_socket(connect(), server_hostname="localhost").makefile("rwb")
 
 
 def exchange(client, line, *replies):
     if line:
-        print(line, file=client, flush=True)
+        tell(client, line)
     for reply in replies:
-        heard = client.readline()
+        heard = client.readline().decode()
         assert heard == reply + "\n", (heard, reply)
 
 
@@ -64,7 +48,7 @@ def overhear(context, name, session=None):
 
     with connect() as peer:
         carry(client.do_handshake)
-        client.write(f"CALL secret-token-of-{name}\nHANGUP\n".encode())
+        client.write(f"CALL {token(name)}\nHANGUP\n".encode())
         heard = b""
         while not heard.endswith(b"ENDED\n"):
             heard += carry(client.read)
@@ -88,18 +72,11 @@ def can_link_calls(newest_version):
 
 
 # It never falls back to plain text unless it's told to.
-assert subprocess.run(command, capture_output=True, timeout=20).returncode == 2
+assert subprocess.run(relay_command(promise=2), capture_output=True, timeout=20).returncode == 2
 
-settings = {**os.environ, "TLS_CERT": "cert.pem", "TLS_KEY": "key.pem"}
-relay = subprocess.Popen(
-    command, env=settings, stdout=subprocess.PIPE, stderr=subprocess.STDOUT, text=True
-)
-try:
-    while not relay.stdout.readline().startswith("listening"):
-        assert relay.poll() is None, "the relay didn't start"
-
+with running_relay(promise=2, TLS_CERT="cert.pem", TLS_KEY="key.pem") as relay:
     plain = connect()
-    plain.sendall(b"CALL secret-token-of-annika\n")
+    plain.sendall(f"CALL {token('annika')}\n".encode())
     try:
         assert b"WELCOME" not in plain.recv(100)
     except ConnectionResetError:
@@ -107,12 +84,12 @@ try:
 
     exchange(connect_securely(), "CALL annika", "ERROR bad-token")
     ann, pat = connect_securely(), connect_securely()
-    exchange(ann, "CALL secret-token-of-annika", "WELCOME 2", "TOPICS office", "WAITING")
-    exchange(pat, "ADVISE secret-token-of-pat", "WELCOME 2", "TOPICS office")
+    exchange(ann, f"CALL {token('annika')}", "WELCOME 2", "TOPICS office", "WAITING")
+    exchange(pat, f"ADVISE {token('pat')}", "WELCOME 2", "TOPICS office")
     exchange(pat, "NEXT", "OK", "CONNECTED")
     exchange(pat, "ASK office", "OK")
     exchange(ann, None, "CONNECTED pat")
-    code = re.fullmatch(r'PREVIEW 2 office "North" code ([0-9]{6})\n', ann.readline())[1]
+    code = re.fullmatch(r'PREVIEW 2 office "North" code ([0-9]{6})\n', ann.readline().decode())[1]
     exchange(ann, f"APPROVE office {code}", "OK")
     ann.close()
     exchange(pat, None, 'FACT office "North"', "ENDED")
@@ -129,5 +106,3 @@ try:
     assert relay.wait(timeout=20) == 0
     for private in ["annika", "North", "127.0.0.1", code]:
         assert private not in log, log
-finally:
-    relay.kill()
