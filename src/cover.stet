@@ -12,13 +12,14 @@ import ./crowd { Fact, Preview, crowd_size, every_preview, fits, fits_all }
 import ./protocol { Question, Refusal }
 import ./setup { Promise }
 import ./staff { Employee, Staff, TopicId }
+import ./timing
 
-// She approves a preview by repeating its code, which she can only know by reading it. The preview
-// is frozen because an adviser could time a copy of it.
+// She approves a preview by repeating its code, which she can only know by reading it. timing.stet
+// says why the preview is frozen, and what the hold is for.
 pub type Offer {
   pub readonly preview: Frozen<Preview>,
   pub readonly code: Text,
-  pub readonly longest: Size,  // the size of the longest words that anyone in her crowd gets
+  pub readonly hold: Duration?,
 }
 
 fn Offer.about(self) -> TopicId { @preview.fact.about }
@@ -96,12 +97,11 @@ fn Cover.make_offer(self, question: Question, day: time.Date, code: Str) -> Offe
   claim fits(@caller, result.preview.fact) and result.code == code
 
   previews = every_preview(@staff, @released, question, day, @promised)
-  var longest: Size = 0
-  for preview in previews { longest = max(longest, preview.words.size) }
-  Offer { preview: Frozen.of(own_preview(previews, @caller)), code, longest }
+  hold = timing.hold_for(question, previews)
+  Offer { preview: Frozen.of(own_preview(previews, @caller)), code, hold }
 }
 
-// An adviser can time this, so it looks at every preview, even once it has found hers.
+// This mustn't stop early once it has found hers, as timing.stet explains.
 fn own_preview(take previews: List<Preview>, caller: Employee) -> Preview {
   proved require previews.any(preview => fits(caller, preview.fact))
   claim (old previews).has(result) and fits(caller, result.fact)

@@ -1,13 +1,13 @@
 // What a caller's connection and an adviser's do once they have signed in. Each sends the events
 // that are waiting for it, and then answers a command. Only its own task writes to its socket.
 import net
-import tasks
 import time
 import server/listener { Connection }
 import ./cover { Approved, Cover, Offer }
 import ./protocol { Command, Question, Refusal, Speech }
 import ./staff { Staff, TopicId }
 import ./switchboard { Handset, Switchboard }
+import ./timing
 
 // A caller's connection carries one call, so nothing can pass from it to her next.
 pub fn serve_caller(edit connection: Connection, take caller: Cover, list: Staff) {
@@ -50,9 +50,6 @@ pub fn serve_caller(edit connection: Connection, take caller: Cover, list: Staff
   }
 }
 
-// Previews whose words are no longer than this fit in one packet, and take about as long to send.
-const short_words_size = 1000
-
 fn send_preview(edit connection: Connection, edit caller: Cover, question: Question) {
   // What's put on offer is sent to the caller, with its crowd and its code.
   claim if succeeds {
@@ -73,30 +70,7 @@ fn send_preview(edit connection: Connection, edit caller: Cover, question: Quest
   }
 
   offer = caller.offer(question, time.date(Clock.now())) else fail listener.EndReason.aborted
-
-  // A check's answer has one name at most, and a hold would show whether it was withheld.
-  if question.kind is :check(_) or offer.longest <= short_words_size {
-    return connection.send(preview_line(offer))
-  }
-
-  connection.flush()
-  if write_in_fixed_time(connection.socket, offer) is not :sent { fail listener.EndReason.aborted }
-}
-
-// Every other connection waits while a preview is written, and an adviser can time that. So they're
-// held up for several times as long as the crowd's longest preview takes, whichever this one is.
-fn write_in_fixed_time(socket: net.ConnId, offer: Offer) -> Net.write {
-  // A client that shares this CPU can't begin its wait until the relay has paused.
-  Timer.block_core(50us)
-  until = Clock.monotonic() + 200us + offer.longest / 100 * 1us
-
-  // The write starts first, and the hold as soon as the write ends or has to wait for the caller.
-  (_, outcome) = tasks.all(
-    () => Timer.block_core(until - Clock.monotonic()),
-    () => tasks.idle_write_timeout(forever, () => Net.write(socket, preview_line(offer))),
-  )
-
-  outcome
+  timing.send_line(edit connection, offer.hold, () => preview_line(offer))
 }
 
 fn preview_line(offer: Offer) -> Text {
