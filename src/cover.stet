@@ -22,7 +22,11 @@ pub type Offer {
   pub readonly hold: Duration?,
 }
 
-fn Offer.about(self) -> TopicId { @preview.fact.about }
+fn Offer.about(self) -> TopicId {
+  claim result == @preview.fact.about  // The claims below rely on this function.
+
+  @preview.fact.about
+}
 
 // Only `Cover.approve` makes one, and the switchboard carries no other kind of fact.
 pub type Approved { pub readonly fact: Fact }

@@ -29,7 +29,7 @@ const base_hold = 200us
 const bytes_per_microsecond = 100
 
 // A client that shares this CPU can't begin its wait until the relay has paused. The pause only has
-// to let that client run, so its exact length doesn't matter.
+// to let that client run, so this is just a short time, and not a measured one.
 const pause_before_hold = 50us
 
 // Returns how long to hold the core while any one of a crowd's previews is sent, or none if they

@@ -198,8 +198,8 @@ proof fn side_is_whole(values: [Int], group: [Int], cut: Cut, inside: Bool) {
 
 // The group is no wider than it has to be: none of the cuts could safely split it. This is what
 // lets README.md say that an answer to an ASK is as narrow as the ways of dividing a crowd allow,
-// so keep it even if no other proof needs it.
-proof fn group_is_narrow(values: [Int], own: Int, cuts: [Cut], promised: Int) {
+// and it's public so that it's listed among the program's claims.
+pub proof fn group_is_narrow(values: [Int], own: Int, cuts: [Cut], promised: Int) {
   require promised > 0
   claim every cut in cuts {
     not can_split(group_of(values, own, cuts, promised), cut, promised)
