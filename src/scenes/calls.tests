@@ -2,7 +2,7 @@
 import tasks
 import server/scenarios { close, send_sigterm, start, wait, write_bytes, write_file }
 import ./helpers {
-  advisers, ask, begin_call, demo_staff, end_call, expect_release, ids_in, receive, send, sign_in,
+  advisers, ask, begin_call, demo_staff, expect_release, ids_in, receive, send, sign_in,
   small_staff, token, token_file, welcome, with_relay,
 }
 
@@ -126,10 +126,15 @@ test "people who arrive and speak at once are paired one to one" with scenarios 
 
 test "the call in README.md goes as it's shown" with scenarios {
   with_relay(demo_staff, () => {
-    begin_call("ann")
+    expect sign_in("ann") == "WAITING\n"
+    expect send("pat", "NEXT") == "OK\nCONNECTED\n" and receive("ann") == "CONNECTED pat\n"
+    expect send("ann", "SAY How much leave do I get?") == "OK\n"
+    expect receive("pat") == "SAID How much leave do I get?\n"
+
     expect_release("ann", "CHECK grade 6", 9, "grade under 6")
     expect_release("ann", "ASK office", 5, `office "North"`)
     expect ask("ann", "ASK grade").text == "PREVIEW 5 grade 3 to 4"
-    end_call("ann")
+    expect send("ann", "DECLINE grade") == "OK\n" and receive("pat") == "DECLINED grade\n"
+    expect send("ann", "HANGUP") == "OK\nENDED\n" and receive("pat") == "ENDED\n"
   })
 }
